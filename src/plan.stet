@@ -1,0 +1,66 @@
+// The volunteer's list of tests, and how long each trial of them lasts.
+import json { Json }
+import time
+
+// A name is shown in reports, and is part of a log's file name.
+pub type Name = Text where is_name(it)
+
+pub type TrialTime = Duration where it >= 1s, "has to be at least 1s"
+
+// `command` is a line for the shell.
+pub data Test { name: Name, command: Text }
+
+pub data Plan { tests: List<Test>, trial_time: time.Seconds }
+  where trial_time >= 1s and tests.size > 0 and has_distinct_names(tests)
+
+pub Plan is Json
+
+pub type Mistake =
+  | no_tests
+  | no_command(line_number: Int)
+  | bad_name(line_number: Int)
+  | repeated_name(line_number: Int)
+
+pub Mistake is Shown {
+  fn text(self) -> LogLine {
+    match self {
+      :no_tests => "it lists no tests"
+      :no_command(line) => "line {line}: expected a name, a colon and a command"
+      :bad_name(line) => "line {line}: a name may only have letters, digits, - and _"
+      :repeated_name(line) => "line {line}: an earlier test has the same name"
+    }
+  }
+}
+
+fn is_name(text: Str) -> Bool {
+  not text.is_empty() and text.bytes.all(c => c.is_letter() or c.is_digit() or c is '-' | '_')
+}
+
+fn has_distinct_names(tests: [Test]) -> Bool {
+  every second in 0..tests.size {
+    every first in 0..second { tests[first].name != tests[second].name }
+  }
+}
+
+// Reads lines such as "cpu: stress-ng --cpu 0". It skips blank lines, and those that begin with #.
+pub fn parse(text: Str, trial_time: TrialTime) -> Plan {
+  var tests = List<Test>()
+  for index, line in text.trim_prefix("\u{feff}").lines() {
+    if line.is_blank() or line.trim().starts_with("#") { continue }
+    test = parse_test(line, index + 1)
+    if tests.any(earlier => earlier.name == test.name) { fail Mistake.repeated_name(index + 1) }
+    tests.push(test)
+  }
+
+  if tests.is_empty() { fail Mistake.no_tests }
+  Plan { tests, trial_time }
+}
+
+fn parse_test(line: Str, line_number: Int) -> Test {
+  (label, some(command)) = line.cut(':') else fail Mistake.no_command(line_number)
+  name = Name.of(label.trim()) else fail Mistake.bad_name(line_number)
+
+  // The shell would take a command that begins with # for a comment, and succeed.
+  if command.is_blank() or command.trim().starts_with("#") { fail Mistake.no_command(line_number) }
+  Test { name, command: command.trim() }
+}
