@@ -1,0 +1,83 @@
+// What the daemon remembers: the plan, how each attempt at a trial ended, and what's running now.
+import json { Json }
+import time
+import ./plan { Name, Plan }
+import ./trials { Trial }
+
+pub type Outcome =
+  | completed(ran_for: time.Seconds)
+  | test_failed(test: Name, fault: Fault)
+  | interrupted          // The daemon found the attempt unfinished when it started.
+  | stopped              // Someone asked the daemon to shut down.
+  | not_run(test: Name)  // A command couldn't be run, which is no fault of the laptop's.
+
+pub type Fault = exited(code: Int) | killed(signal: Int)
+
+// What an outcome says about the laptop. An interruption is a possible freeze.
+pub type Evidence = success | error | interruption | nothing
+
+pub table evidence_of(outcome: Outcome) -> Evidence {
+  :completed(_)           => :success
+  :test_failed(_, _)      => :error
+  :interrupted            => :interruption
+  :stopped or :not_run(_) => :nothing
+}
+
+pub data Running { trial: Trial, started: Moment }
+pub data Attempt { trial: Trial, started: Moment, outcome: Outcome }
+
+pub fn Attempt.evidence(self) -> Evidence { evidence_of(@outcome) }
+
+pub fn Attempt.is_failure(self) -> Bool {
+  claim if @outcome is :stopped { not result }
+  claim if @outcome is :interrupted | :test_failed(_, _) { result }
+
+  @evidence() is :error | :interruption
+}
+
+pub type Record {
+  pub readonly plan: Plan,
+  pub readonly attempts: List<Attempt> = [],
+  pub readonly running: Running? = none,
+}
+  // What has been recorded is never changed or dropped.
+  claim every method {
+    @plan == old @plan
+      and @attempts.size >= old @attempts.size
+      and every i in 0..old @attempts.size { @attempts[i] == (old @attempts)[i] }
+  }
+
+pub Record is Json { is_saved = true }
+
+pub fn Record.new(plan: Plan) -> Record { Record { plan } }
+
+pub fn Record.begin(edit self, trial: Trial, now: Moment) {
+  require @running is none
+  claim @running == Running { trial, started: now }
+  claim @attempts == old @attempts
+
+  @running = Running { trial, started: now }
+}
+
+pub fn Record.finish(edit self, outcome: Outcome) {
+  require @running is not none
+  claim @running is none
+  claim old @running is some(was)
+    and @attempts == old @attempts + [Attempt { trial: was.trial, started: was.started, outcome }]
+
+  Running { trial, started } = @running.take() else panic("an attempt is running")
+  @attempts.push(Attempt { trial, started, outcome })
+}
+
+// Call this on a record that an earlier daemon left. Only an unfinished attempt is a possible
+// freeze.
+pub fn Record.recover(edit self) {
+  claim @running is none
+  claim @attempts == match old @running {
+    some(was) =>
+      old @attempts + [Attempt { trial: was.trial, started: was.started, outcome: :interrupted }]
+    none => old @attempts
+  }
+
+  if @running is not none { @finish(:interrupted) }
+}

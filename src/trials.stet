@@ -1,0 +1,74 @@
+// A trial is a group of tests that run at the same time.
+import json { Json }
+import ./plan { Name, Plan, Test }
+
+// A pair's names are in the order of the plan. A plan of one or two tests has no `all_together`.
+pub type Trial = alone(Name) | pair(Name, Name) | all_together
+
+pub Trial is Json
+
+pub fn Trial.includes(self, name: Str) -> Bool {
+  match self {
+    :alone(only) => name == only
+    :pair(first, second) => name == first or name == second
+    :all_together => true
+  }
+}
+
+// Whether every test of this trial also runs in `other`, which may be the same trial.
+pub fn Trial.is_within(self, other: Trial) -> Bool {
+  match self {
+    :alone(only) => other.includes(only)
+    :pair(first, second) => other.includes(first) and other.includes(second)
+    :all_together => other is :all_together
+  }
+}
+
+pub fn Trial.tests(self, plan: Plan) -> List<Test> {
+  claim every test in result { plan.tests.has(test) and @includes(test.name) }
+  claim every test in plan.tests {
+    if @includes(test.name) { result.has(test) }
+  }
+
+  plan.tests.filter(test => @includes(test.name))
+}
+
+pub fn Trial.title(self) -> Text {
+  match self {
+    :alone(only) => "{only} alone"
+    :pair(first, second) => "{first} + {second}"
+    :all_together => "all together"
+  }
+}
+
+// Returns the trials that a laptop has to complete, smallest first. The last one has every test.
+pub fn required(plan: Plan) -> List<Trial> {
+  claim result.size > 0
+  claim every test in plan.tests { result.has(:alone(test.name)) }
+  claim every first in 0..plan.tests.size { has_pairs(result, plan, first, plan.tests.size) }
+  claim if plan.tests.size > 2 { result.has(:all_together) }
+
+  var trials = plan.tests.map(test => Trial.alone(test.name))
+  for first, test in plan.tests {
+    invariant every done in 0..first { has_pairs(trials, plan, done, plan.tests.size) }
+
+    for second in first + 1..plan.tests.size {
+      invariant every done in 0..first { has_pairs(trials, plan, done, plan.tests.size) }
+      invariant has_pairs(trials, plan, first, second)
+
+      trials.push(:pair(test.name, plan.tests[second].name))
+    }
+  }
+
+  if plan.tests.size > 2 { trials.push(:all_together) }
+  trials
+}
+
+// Whether `trials` pairs the test at `first` with each later one that comes before `end`.
+spec fn has_pairs(trials: [Trial], plan: Plan, first: Int, end: Int) -> Bool {
+  every second in 0..plan.tests.size {
+    if 0 <= first < second < end {
+      trials.has(:pair(plan.tests[first].name, plan.tests[second].name))
+    }
+  }
+}
