@@ -78,12 +78,27 @@ pub fn next_trial(record: Record) -> Trial? {
 }
 
 pub fn blamed(record: Record) -> List<Trial> {
+  // Whatever is blamed has failed twice with just those tests running. So a test is blamed alone
+  // only if it failed while running alone.
+  claim every trial in result {
+    record.attempts.count(attempt => attempt.trial == trial and attempt.is_failure()) >= 2
+  }
+
   trials.required(record.plan).filter(trial => standing(record, trial) is :blamed)
 }
 
 // Returns the failures that no blamed trial accounts for. A test that only exits with an error
 // doesn't explain a freeze that happened while it was running, and nor is the reverse true.
 pub fn unexplained(record: Record) -> List<Attempt> {
+  // No failure is swept away. If it isn't listed here, some of its tests are blamed.
+  claim every attempt in record.attempts {
+    if attempt.is_failure() {
+      result.has(attempt) or any culprit in blamed(record) { culprit.is_within(attempt.trial) }
+    }
+  }
+
+  claim every attempt in result { attempt.is_failure() }
+
   culprits = blamed(record)
   causes = record.attempts.filter(attempt => attempt.is_failure() and culprits.has(attempt.trial))
   record.attempts.filter(attempt => {
@@ -96,7 +111,43 @@ fn accounts_for(cause: Attempt, failure: Attempt) -> Bool {
 }
 
 pub fn verdict(record: Record) -> Verdict {
+  // A laptop passes exactly when it has completed every required trial, and nothing went wrong.
+  claim (result is :passed)
+    == (is_unblemished(record)
+      and every trial in trials.required(record.plan) { has_completed(record, trial) })
+
+  // The burn-in doesn't end until each failure's tests have been tried again, alone and in pairs,
+  // apart from the trials that have a repeatable failure in them.
+  claim if result is not :unfinished {
+    every trial in trials.required(record.plan) {
+      standing(record, trial) is :blamed | :skipped or is_followed_up(record, trial)
+    }
+  }
+
   if record.running is not none or next_trial(record) is not none { return :unfinished }
   if not record.attempts.any(attempt => attempt.is_failure()) { return :passed }
   if blamed(record).is_empty() { :inconclusive } else { :failed }
+}
+
+spec fn is_unblemished(record: Record) -> Bool {
+  record.running is none and every attempt in record.attempts { not attempt.is_failure() }
+}
+
+spec fn has_completed(record: Record, trial: Trial) -> Bool {
+  any attempt in record.attempts { is_full_run_of(trial, attempt, record.plan.trial_time) }
+}
+
+spec fn is_full_run_of(trial: Trial, attempt: Attempt, full_time: Duration) -> Bool {
+  attempt.trial == trial and attempt.outcome is :completed(ran_for) and ran_for >= full_time
+}
+
+// Whether the trial ran in full after each failure that its tests took part in together.
+spec fn is_followed_up(record: Record, trial: Trial) -> Bool {
+  every at, failure in record.attempts {
+    if failure.is_failure() and trial.is_within(failure.trial) {
+      any later in at + 1..record.attempts.size {
+        is_full_run_of(trial, record.attempts[later], record.plan.trial_time)
+      }
+    }
+  }
 }
