@@ -1,0 +1,101 @@
+// Words the diagnosis for the volunteer.
+import time
+import unicode
+import ./diagnosis { Standing, Verdict }
+import ./record { Attempt, Outcome, Record }
+import ./trials
+
+// `is_live` says whether a daemon is working on this record. If none is, then an attempt that the
+// record calls running was cut off.
+pub fn render(record: Record, is_live: Bool) -> Text {
+  blamed = diagnosis.blamed(record)
+  unexplained = diagnosis.unexplained(record)
+  verdict = diagnosis.verdict(record)
+  [
+    headline(verdict) + "\n" + activity(record, verdict, is_live),
+    failures(record, "Repeatable failures", attempt => blamed.has(attempt.trial)),
+    failures(record, "Failures that those account for", attempt => {
+      not blamed.has(attempt.trial) and not unexplained.has(attempt)
+    }),
+    failures(record, "Unexplained", attempt => unexplained.has(attempt)),
+    trial_table(record),
+  ]
+    .filter(section => not section.is_empty())
+    .join("\n")
+}
+
+pub table headline(verdict: Verdict) -> Str {
+  :passed       => "PASSED: every test and pairing ran its full time."
+  :failed       => "FAILED: there is a repeatable failure."
+  :inconclusive => "INCONCLUSIVE: something went wrong, but it didn't happen again."
+  :unfinished   => "UNFINISHED: there are trials still to run."
+}
+
+fn activity(record: Record, verdict: Verdict, is_live: Bool) -> Text {
+  if record.running is some(running) {
+    attempt = "{running.trial.title()}, started {to_the_second(running.started)}"
+    if is_live { return "Running now: {attempt}.\n" }
+    return "The daemon isn't running, and was cut off during {attempt}: a possible freeze.\n"
+  }
+
+  if is_live or verdict is not :unfinished { return "" }
+  if record.attempts.last()?.outcome is some(:not_run(test)) {
+    "The daemon isn't running, because it couldn't run the command for {test}.\n"
+  } else {
+    "The daemon isn't running. Start it again to carry on.\n"
+  }
+}
+
+// Lists the failed attempts that `belongs` picks. An attempt's number also names its logs.
+fn failures(record: Record, heading: Str, belongs: fn(Attempt) -> Bool) -> Text {
+  var rows = List<List<Text>>()
+  for index, attempt in record.attempts {
+    if not attempt.is_failure() or not belongs(attempt) { continue }
+    rows.push([
+      attempt.trial.title(),
+      "attempt {index + 1}",
+      to_the_second(attempt.started),
+      describe(attempt.outcome),
+    ])
+  }
+
+  if rows.is_empty() { "" } else { section(heading, rows) }
+}
+
+fn trial_table(record: Record) -> Text {
+  rows: List<List<Text>> = trials.required(record.plan).map(trial => {
+    [trial.title(), copy describe_standing(diagnosis.standing(record, trial))]
+  })
+
+  section("Trials, {time.format_duration(record.plan.trial_time)} each", rows)
+}
+
+fn section(heading: Str, rows: [List<Text>]) -> Text {
+  var text = "{heading}:\n"
+  for line in unicode.format_table(rows, []).lines() { text.add("  {line}\n") }
+  text
+}
+
+table describe_standing(standing: Standing) -> Str {
+  :waiting   => "to do"
+  :completed => "passed"
+  :unsteady  => "failed once, and not again"
+  :blamed    => "fails repeatably"
+  :skipped   => "skipped, since part of it fails"
+}
+
+pub fn describe(outcome: Outcome) -> Text {
+  match outcome {
+    :completed(_) => "ran its full time"
+    :test_failed(test, :exited(code)) => "{test} exited with code {code}"
+    :test_failed(test, :killed(signal)) => "{test} was killed by signal {signal}"
+    :interrupted => "possible freeze"
+    :stopped => "stopped on request"
+    :not_run(test) => "couldn't run the command for {test}"
+  }
+}
+
+fn to_the_second(moment: Moment) -> Text {
+  (whole_seconds, _) = time.format(moment).cut('.')
+  "{whole_seconds}Z"
+}

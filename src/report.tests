@@ -1,0 +1,66 @@
+import ./plan as plans
+import ./trials { Trial }
+
+const full_run = Outcome.completed(10m)
+
+// Makes a record of three tests. The attempts have these outcomes, and start an hour apart.
+fn after(outcomes: [Outcome]) -> Record {
+  var record = Record.new(plans.parse("cpu: x\ndisk: y\ngpu: z", 10m))
+  for index, outcome in outcomes {
+    trial = diagnosis.next_trial(record) else break
+    record.begin(trial, Moment.epoch() + 1h * index + 250ms)
+    record.finish(outcome)
+  }
+
+  record
+}
+
+test "a report sorts the failures by what explains them" {
+  error = Outcome.test_failed("gpu", :exited(3))
+  record =
+    after([:interrupted, :interrupted, :interrupted, full_run, error, full_run, full_run, full_run])
+  expect render(record, is_live: true) == """
+    FAILED: there is a repeatable failure.
+
+    Repeatable failures:
+      cpu alone  attempt 2  1970-01-01T01:00:00Z  possible freeze
+      cpu alone  attempt 3  1970-01-01T02:00:00Z  possible freeze
+
+    Failures that those account for:
+      all together  attempt 1  1970-01-01T00:00:00Z  possible freeze
+
+    Unexplained:
+      gpu alone  attempt 5  1970-01-01T04:00:00Z  gpu exited with code 3
+
+    Trials, 10m0s each:
+      cpu alone     fails repeatably
+      disk alone    passed
+      gpu alone     failed once, and not again
+      cpu + disk    skipped, since part of it fails
+      cpu + gpu     skipped, since part of it fails
+      disk + gpu    passed
+      all together  skipped, since part of it fails
+
+    """
+}
+
+test "an open attempt is only called running while a daemon is there" {
+  var record = after([])
+  record.begin(:all_together, Moment.epoch())
+  expect render(record, is_live: true).lines()[1]
+    == "Running now: all together, started 1970-01-01T00:00:00Z."
+  expect render(record, is_live: false).lines()[1].ends_with("a possible freeze.")
+}
+
+test "a report says why the daemon isn't running" {
+  expect render(after([:stopped]), is_live: false).contains("Start it again to carry on.")
+  expect render(after([:not_run("gpu")]), is_live: false).contains("the command for gpu.")
+}
+
+test "each failure is listed once, and nothing else is" (outcomes: [Outcome]) {
+  record = after(outcomes)
+  text = render(record, is_live: true)
+  for index, attempt in record.attempts {
+    expect text.count("  attempt {index + 1}  ") == if attempt.is_failure() { 1 } else { 0 }
+  }
+}
