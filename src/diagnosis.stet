@@ -70,10 +70,10 @@ pub fn next_trial(record: Record) -> Trial? {
     == every trial in trials.required(record.plan) { standing(record, trial) is not :waiting }
 
   required = trials.required(record.plan)
-  if record.attempts.all(attempt => attempt.evidence() is :nothing) {
-    required.last_where(trial => standing(record, trial) is :waiting)
-  } else {
+  if record.has_results() {
     required.first_where(trial => standing(record, trial) is :waiting)
+  } else {
+    required.last_where(trial => standing(record, trial) is :waiting)
   }
 }
 

@@ -51,6 +51,10 @@ pub Record is Json { is_saved = true }
 
 pub fn Record.new(plan: Plan) -> Record { Record { plan } }
 
+pub fn Record.has_results(self) -> Bool {
+  @attempts.any(attempt => attempt.evidence() is not :nothing)
+}
+
 pub fn Record.begin(edit self, trial: Trial, now: Moment) {
   require @running is none
   claim @running == Running { trial, started: now }

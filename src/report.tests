@@ -1,5 +1,4 @@
 import ./plan as plans
-import ./trials { Trial }
 
 const full_run = Outcome.completed(10m)
 

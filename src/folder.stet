@@ -1,0 +1,56 @@
+// The folder in which one laptop's burn-in is remembered.
+import error
+import io
+import json
+import ./plan { Plan }
+import ./record { Record }
+
+pub type Folder { top: Path }
+
+pub fn Folder.at(top: Path) -> Folder { Folder { top } }
+
+fn Folder.record_file(self) -> Path { "{@top}/record.json" }
+
+// Makes the folder if it's new, and keeps other daemons out of it. The system releases the lock
+// however this process ends.
+pub fn Folder.occupy(self) -> io.Lock {
+  io.make_private_folders(@top)
+  io.lock("{@top}/daemon.lock", 0s) catch io.Error { reason: :busy, .. } {
+    fail error.other("another daemon is using {@top.display()}")
+  }
+}
+
+// Returns none only if nothing has been saved. Starting afresh over a damaged record could forget a
+// freeze.
+pub fn Folder.load(self) -> Record? {
+  saved = io.read(@record_file()) catch io.Error { reason: :missing, .. } { return none }
+  json.decode_saved<Record>(saved) catch e {
+    fail error.other("{@record_file().display()} is damaged: {e}")
+  }
+}
+
+// After a freeze the file has the old record or the new one, and once this returns, the new one.
+pub fn Folder.save(self, record: Record) {
+  io.save(@record_file(), json.pretty(json.encode(record)) + "\n")
+}
+
+// Takes up the burn-in where it was left, or begins one. The caller has to occupy the folder.
+pub fn Folder.resume(self, plan: Plan) -> Record {
+  var record = @load() else Record.new(plan)
+  if record.running is some(running) {
+    Log.line("{running.trial.title()} never finished, which is a possible freeze")
+  }
+
+  record.recover()
+  if record.plan != plan {
+    // Results only hold for the plan that gave them. Until there are any, a typo can be mended.
+    if record.has_results() {
+      fail error.other("{@top.display()} has results for other tests or another --time")
+    }
+
+    record = Record.new(plan)
+  }
+
+  @save(record)
+  record
+}
