@@ -82,7 +82,7 @@ test "a test that reports errors doesn't explain a freeze" {
 }
 
 test "a trial that was stopped, or ran short, is run again" {
-  cut_short = each(Outcome.stopped, Outcome.not_run("a"), Outcome.completed(59s))
+  cut_short = each(Outcome.stopped, Outcome.not_run("a", :no_program), Outcome.completed(59s))
   record = burn_in("a: x", (_, number) => if number < 3 { cut_short } else { full_run })
   expect record.attempts.size == 4 and verdict(record) == :passed
 }

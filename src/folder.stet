@@ -2,6 +2,7 @@
 import error
 import io
 import json
+import system
 import ./plan { Plan }
 import ./record { Record }
 
@@ -18,6 +19,13 @@ pub fn Folder.occupy(self) -> io.Lock {
   io.lock("{@top}/daemon.lock", 0s) catch io.Error { reason: :busy, .. } {
     fail error.other("another daemon is using {@top.display()}")
   }
+}
+
+// Makes the folder for the output of one attempt's tests.
+pub fn Folder.make_logs(self, attempt_number: Int) -> Path {
+  logs: Path = "{@top}/logs/{attempt_number}"
+  io.make_folders(logs)
+  logs
 }
 
 // Returns none only if nothing has been saved. Starting afresh over a damaged record could forget a
@@ -38,7 +46,7 @@ pub fn Folder.save(self, record: Record) {
 pub fn Folder.resume(self, plan: Plan) -> Record {
   var record = @load() else Record.new(plan)
   if record.running is some(running) {
-    Log.line("{running.trial.title()} never finished, which is a possible freeze")
+    Log.line(system.unquoted_line("{running.trial.title()} never finished: a possible freeze"))
   }
 
   record.recover()

@@ -3,6 +3,7 @@
 import cli
 import error
 import io
+import ./daemon
 import ./diagnosis
 import ./folder { Folder }
 import ./plan { Plan, TrialTime }
@@ -38,7 +39,8 @@ fn read_plan(file: Path, trial_time: TrialTime) -> Plan {
 fn run(folder: Folder, options: RunOptions) -> u8 {
   wanted = read_plan(options.tests.path(), options.time)
   _lock = folder.occupy()
-  _ = folder.resume(wanted)
+  var record = folder.resume(wanted)
+  daemon.run_trials(folder, edit record)
   0
 }
 

@@ -1,5 +1,11 @@
 // These tests run the real main on a simulated laptop.
-import server/scenarios { CommandResult, power_loss, read_file, run_command, write_file }
+import exec { Script }
+import json
+import server/scenarios {
+  CommandResult, power_loss, read_file, run_command, start_command, wait, write_file,
+}
+import ./record { Outcome, Record }
+import ./trials { Trial }
 
 with scenarios
 
@@ -7,8 +13,14 @@ const run_line = "run --folder burn --tests tests --time 1m"
 const three_tests = "cpu: spin\ndisk: churn\ngpu: draw\n"
 
 fn on_laptop(scene: fn()) {
-  scenarios.run(main, autostart: false, files: [("tests", three_tests)], scene)
+  scenarios.run(main, autostart: false, files: [("tests", three_tests)], () => {
+    Exec.register("/bin/sh", Script { steps: [:sleep(24h)] })
+    scene()
+  })
 }
+
+// Says what a command does. Any other runs until it's stopped.
+fn script(command: Str, take behavior: Script) { Exec.register("/bin/sh", behavior, [command]) }
 
 fn ask_status() -> CommandResult { run_command("status --folder burn") }
 
@@ -16,12 +28,117 @@ fn refusal(message: Str) -> CommandResult {
   CommandResult { exit_code: 2, stderr: "burnin: {message}\n" }
 }
 
-test "a new burn-in is remembered, with every trial to do" {
+// What the laptop has started so far, such as ["spin", "churn"].
+fn commands_started() -> List<Text> { Exec.calls.map(words => words[2]) }
+
+fn saved() -> Record {
+  json.decode_saved<Record>(read_file("burn/record.json") else panic("there is a record"))
+}
+
+fn outcomes() -> List<Outcome> { saved().attempts.map(attempt => attempt.outcome) }
+
+test "a sound laptop runs each trial for its full time, and passes" {
   on_laptop(() => {
     expect ask_status() == refusal("no burn-in has been started in that folder")
-    expect run_command(run_line) == CommandResult {}
+    process = start_command(run_line)
+    wait(419s)
+    expect saved().running?.trial == :pair("disk", "gpu")
+    wait(5s)
+    expect process.stderr().ends_with("PASSED: every test and pairing ran its full time.\n")
+    expect commands_started().join(" ")
+      == "spin churn draw spin churn draw spin churn spin draw churn draw"
+    expect ask_status().exit_code == 0 and ask_status().stdout.count("  passed") == 7
+  })
+}
+
+// Keeps starting the daemon until it has a verdict. The laptop freezes ten seconds into any trial
+// that `is_fatal` picks, and the volunteer then cuts its power.
+fn burn_in_with_freezes(is_fatal: fn(Trial) -> Bool) {
+  _ = start_command(run_line)
+  wait(10s)
+  while saved().running is some(running) {
+    if is_fatal(running.trial) {
+      power_loss()
+      expect ask_status().stdout.contains("cut off during {running.trial.title()}")
+      _ = start_command(run_line)
+      wait(10s)
+    } else {
+      wait(1m)
+    }
+  }
+}
+
+test "a freeze is narrowed down to the pair that causes it" {
+  on_laptop(() => {
+    burn_in_with_freezes(trial => trial.includes("cpu") and trial.includes("gpu"))
+    expect diagnosis.blamed(saved()) == [:pair("cpu", "gpu")]
+    expect ask_status().exit_code == 1
+  })
+}
+
+test "one power cut leaves the laptop inconclusive" {
+  on_laptop(() => {
+    burn_in_with_freezes(_ => saved().attempts.size == 2)
+    result = ask_status()
+    expect result.exit_code == 3 and result.stdout.contains("Unexplained:\n  disk alone  attempt 3")
+  })
+}
+
+test "a test that exits with an error ends its trial, and is blamed once it does so alone" {
+  on_laptop(() => {
+    script("churn", Script { steps: [:sleep(5s), :stdout("bad sector")], code: 3 })
+    _ = start_command(run_line)
+    wait(10s)
+    expect outcomes() == [:test_failed("disk", :exited(3))] and diagnosis.blamed(saved()).is_empty()
+    expect read_file("burn/logs/1/disk.log") == "bad sector"
+    wait(5m)
+    expect diagnosis.blamed(saved()) == [:alone("disk")] and ask_status().exit_code == 1
+  })
+}
+
+test "a test that finishes early is started again" {
+  on_laptop(() => {
+    script("draw", Script { steps: [:sleep(25s)] })
+    _ = start_command(run_line)
+    wait(59s)
+    expect commands_started() == ["spin", "churn", "draw", "draw", "draw"]
+    expect outcomes().is_empty()
+  })
+}
+
+test "a mistyped command isn't held against the laptop, and can be mended" {
+  on_laptop(() => {
+    script("sipn", Script { code: each(126, 127) })
+    write_file("tests", "cpu: sipn")
+    result = run_command(run_line)
+    expect result.exit_code == 2 and result.stderr.contains("cpu names a program that is missing")
+    expect outcomes() == [:not_run("cpu", :no_program)]
+
+    write_file("tests", "cpu: spin")
+    _ = start_command(run_line)
+    wait(2m)
+    expect ask_status().exit_code == 0
+  })
+}
+
+test "a freeze can't be shed by changing the tests or the time" {
+  on_laptop(() => {
+    _ = start_command(run_line)
+    wait(10s)
     power_loss()
-    expect ask_status().exit_code == 4 and ask_status().stdout.count("to do") == 7
+    write_file("fewer", "cpu: spin")
+    result = run_command("run --folder burn {each("--tests fewer --time 1m", "--tests tests")}")
+    expect result.exit_code == 2 and result.stderr.contains("has results for other tests")
+    expect saved().running is not none
+  })
+}
+
+test "a second daemon is turned away, and doesn't take the first one's trial for a freeze" {
+  on_laptop(() => {
+    _ = start_command(run_line)
+    wait(10s)
+    expect run_command(run_line) == refusal("another daemon is using burn")
+    expect outcomes().is_empty() and commands_started().size == 3
   })
 }
 

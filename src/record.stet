@@ -7,20 +7,23 @@ import ./trials { Trial }
 pub type Outcome =
   | completed(ran_for: time.Seconds)
   | test_failed(test: Name, fault: Fault)
-  | interrupted          // The daemon found the attempt unfinished when it started.
-  | stopped              // Someone asked the daemon to shut down.
-  | not_run(test: Name)  // A command couldn't be run, which is no fault of the laptop's.
+  | interrupted  // The daemon found the attempt unfinished when it started.
+  | stopped      // Someone asked the daemon to shut down.
+  | not_run(test: Name, why: Obstacle)
 
 pub type Fault = exited(code: Int) | killed(signal: Int)
+
+// Why a command couldn't be run, which is no fault of the laptop's.
+pub type Obstacle = no_program | needs_terminal | left_work_behind | refused(reason: Text)
 
 // What an outcome says about the laptop. An interruption is a possible freeze.
 pub type Evidence = success | error | interruption | nothing
 
 pub table evidence_of(outcome: Outcome) -> Evidence {
-  :completed(_)           => :success
-  :test_failed(_, _)      => :error
-  :interrupted            => :interruption
-  :stopped or :not_run(_) => :nothing
+  :completed(_)              => :success
+  :test_failed(_, _)         => :error
+  :interrupted               => :interruption
+  :stopped or :not_run(_, _) => :nothing
 }
 
 pub data Running { trial: Trial, started: Moment }

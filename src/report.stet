@@ -2,7 +2,7 @@
 import time
 import unicode
 import ./diagnosis { Standing, Verdict }
-import ./record { Attempt, Outcome, Record }
+import ./record { Attempt, Obstacle, Outcome, Record }
 import ./trials
 
 // `is_live` says whether a daemon is working on this record. If none is, then an attempt that the
@@ -39,8 +39,8 @@ fn activity(record: Record, verdict: Verdict, is_live: Bool) -> Text {
   }
 
   if is_live or verdict is not :unfinished { return "" }
-  if record.attempts.last()?.outcome is some(:not_run(test)) {
-    "The daemon isn't running, because it couldn't run the command for {test}.\n"
+  if record.attempts.last()?.outcome is some(:not_run(test, why)) {
+    "The daemon isn't running, because {test} {describe_obstacle(why)}.\n"
   } else {
     "The daemon isn't running. Start it again to carry on.\n"
   }
@@ -91,7 +91,16 @@ pub fn describe(outcome: Outcome) -> Text {
     :test_failed(test, :killed(signal)) => "{test} was killed by signal {signal}"
     :interrupted => "possible freeze"
     :stopped => "stopped on request"
-    :not_run(test) => "couldn't run the command for {test}"
+    :not_run(test, why) => "{test} {describe_obstacle(why)}"
+  }
+}
+
+fn describe_obstacle(why: Obstacle) -> Text {
+  match why {
+    :no_program => "names a program that is missing or can't be run"
+    :needs_terminal => "needs a terminal"
+    :left_work_behind => "exits while its work is still in the background"
+    :refused(reason) => "couldn't be started: {reason}"
   }
 }
 

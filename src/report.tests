@@ -53,7 +53,8 @@ test "an open attempt is only called running while a daemon is there" {
 
 test "a report says why the daemon isn't running" {
   expect render(after([:stopped]), is_live: false).contains("Start it again to carry on.")
-  expect render(after([:not_run("gpu")]), is_live: false).contains("the command for gpu.")
+  expect render(after([:not_run("gpu", :needs_terminal)]), is_live: false)
+    .contains("because gpu needs a terminal.")
 }
 
 test "each failure is listed once, and nothing else is" (outcomes: [Outcome]) {

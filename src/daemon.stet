@@ -1,0 +1,34 @@
+// Works through the trials, and keeps the record on the disk ahead of what's running.
+import error
+import system
+import ./diagnosis
+import ./folder { Folder }
+import ./record { Record }
+import ./report
+import ./trials { Trial }
+import ./workload { Workload }
+
+pub fn run_trials(folder: Folder, edit record: Record) {
+  while diagnosis.next_trial(record) is some(trial) { attempt(folder, edit record, trial) }
+  Log.line(system.unquoted_line(report.headline(diagnosis.verdict(record))))
+}
+
+fn attempt(folder: Folder, edit record: Record, trial: Trial) {
+  number = record.attempts.size + 1
+  var load = Workload.new(trial.tests(record.plan), folder.make_logs(number))
+  log(number, trial, "starting")
+  record.begin(trial, Clock.now())
+  folder.save(record)
+
+  outcome = load.run(record.plan.trial_time)
+  record.finish(outcome)
+  folder.save(record)
+  log(number, trial, report.describe(outcome))
+
+  // Trying again would only go wrong in the same way.
+  if outcome is :not_run(_, _) { fail error.other("can't go on until that is mended") }
+}
+
+fn log(number: Int, trial: Trial, news: Str) {
+  Log.line(system.unquoted_line("attempt {number}, {trial.title()}: {news}"))
+}

@@ -1,0 +1,85 @@
+// Runs one trial's commands side by side, for the trial's time.
+import children
+import clock
+import exec
+import system
+import tasks
+import ./plan { Name, Test }
+import ./record { Outcome }
+
+// How long a test has to clean up, between SIGTERM and SIGKILL.
+const grace = 10s
+
+// How long a command's background processes may outlast it.
+const straggler_time = 1s
+
+// Each test's output goes to a file in `logs`.
+pub type Workload { tests: List<Test>, logs: Path, commands: children.Children<Name> }
+
+pub fn Workload.new(tests: [Test], logs: Path) -> Workload {
+  // The commands aren't sent any input, so they need no room to queue it.
+  Workload { tests: copy tests, logs, commands: children.Children<Name>.new(0) }
+}
+
+pub fn Workload.run(edit self, trial_time: Duration) -> Outcome {
+  outcome = @keep_running(trial_time)
+  @stop_all()
+  outcome
+}
+
+fn Workload.keep_running(edit self, trial_time: Duration) -> Outcome {
+  @start_idle_tests()
+
+  // The time only begins once they're all running.
+  began = Clock.monotonic()
+  loop {
+    tasks.limit_waits(trial_time - clock.since(began), () => @commands.wait())
+    while @commands.next() is some(event) {
+      if event is :exited(name, ending) and trouble_in(name, ending) is some(trouble) {
+        return trouble
+      }
+    }
+
+    ran_for = clock.since(began)
+    if ran_for >= trial_time { return :completed(ran_for) }
+
+    // A test that has finished well goes round again, so that the overlap lasts.
+    @start_idle_tests()
+  }
+}
+
+fn Workload.start_idle_tests(edit self) {
+  for test in @tests {
+    if @commands.has(test.name) { continue }
+    options = exec.Start {
+      output: :file("{@logs}/{test.name}.log", :append),
+      error: :same_as_output,
+      // Nothing that a test starts may live on into a trial that it isn't part of.
+      group: :tree(straggler_time),
+    }
+
+    started = exec.start(exec.any_shell("/bin/sh", test.command), options)
+    if not @commands.add(test.name, started, forever, exec.StopOptions { grace }) {
+      panic("the test was idle")
+    }
+  }
+}
+
+// Says what's wrong with how a command ended, or none if it finished well.
+fn trouble_in(test: Name, ending: exec.RunResult) -> Outcome? {
+  match ending.status {
+    // A command that puts its work in the background would otherwise pass without doing any.
+    :exited(0) => if ending.complete { none } else { :not_run(test, :left_work_behind) }
+    // These are the shell's codes for a program that it can't run, or can't find.
+    :exited(126 | 127) => :not_run(test, :no_program)
+    :exited(code) => :test_failed(test, :exited(code))
+    :killed(signal) => :test_failed(test, :killed(signal))
+    :needs_terminal => :not_run(test, :needs_terminal)
+    :not_runnable => :not_run(test, :no_program)
+    :failed(reason) => :not_run(test, :refused("{reason}"))
+    :timed_out | :too_large | :canceled => panic("a running test has no limits, and wasn't stopped")
+  }
+}
+
+// Programs differ in how they exit at SIGTERM, so that isn't held against them.
+pub fn Workload.stop_all(edit self) { @commands.stop_all() }
