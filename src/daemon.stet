@@ -1,6 +1,7 @@
 // Works through the trials, and keeps the record on the disk ahead of what's running.
 import error
 import system
+import tasks
 import ./diagnosis
 import ./folder { Folder }
 import ./record { Record }
@@ -8,8 +9,13 @@ import ./report
 import ./trials { Trial }
 import ./workload { Workload }
 
+// Returns when there's a verdict, or when the task is canceled, which is a request to stop.
 pub fn run_trials(folder: Folder, edit record: Record) {
-  while diagnosis.next_trial(record) is some(trial) { attempt(folder, edit record, trial) }
+  while diagnosis.next_trial(record) is some(trial) {
+    if tasks.is_canceled() { return }
+    attempt(folder, edit record, trial)
+  }
+
   Log.line(system.unquoted_line(report.headline(diagnosis.verdict(record))))
 }
 
@@ -23,6 +29,9 @@ fn attempt(folder: Folder, edit record: Record, trial: Trial) {
   outcome = load.run(record.plan.trial_time)
   record.finish(outcome)
   folder.save(record)
+
+  // Only now, since a shutdown may cut the power before slow tests have exited.
+  load.stop_all()
   log(number, trial, report.describe(outcome))
 
   // Trying again would only go wrong in the same way.

@@ -3,6 +3,7 @@ import error
 import io
 import json
 import system
+import tasks
 import ./plan { Plan }
 import ./record { Record }
 
@@ -24,7 +25,7 @@ pub fn Folder.occupy(self) -> io.Lock {
 // Makes the folder for the output of one attempt's tests.
 pub fn Folder.make_logs(self, attempt_number: Int) -> Path {
   logs: Path = "{@top}/logs/{attempt_number}"
-  io.make_folders(logs)
+  tasks.uncanceled(forever, () => io.make_folders(logs))
   logs
 }
 
@@ -38,8 +39,10 @@ pub fn Folder.load(self) -> Record? {
 }
 
 // After a freeze the file has the old record or the new one, and once this returns, the new one.
+// A request to stop doesn't interrupt it, since that request has to be saved too.
 pub fn Folder.save(self, record: Record) {
-  io.save(@record_file(), json.pretty(json.encode(record)) + "\n")
+  text = json.pretty(json.encode(record)) + "\n"
+  tasks.uncanceled(forever, () => io.save(@record_file(), text))
 }
 
 // Takes up the burn-in where it was left, or begins one. The caller has to occupy the folder.

@@ -3,6 +3,8 @@
 import cli
 import error
 import io
+import sockets
+import tasks
 import ./daemon
 import ./diagnosis
 import ./folder { Folder }
@@ -40,7 +42,13 @@ fn run(folder: Folder, options: RunOptions) -> u8 {
   wanted = read_plan(options.tests.path(), options.time)
   _lock = folder.occupy()
   var record = folder.resume(wanted)
-  daemon.run_trials(folder, edit record)
+
+  // Unlike `until_signal`, this doesn't let a second Ctrl-C end the program before the first is
+  // recorded. Ctrl-Z stops the burn-in too, as it would otherwise leave the tests unwatched.
+  sockets.receive_signals([:term, :int, :hup, :quit, :tstp], signals => {
+    tasks.cancel_when(() => daemon.run_trials(folder, edit record), () => { _ = signals.next() })
+  })
+
   0
 }
 

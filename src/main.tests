@@ -2,7 +2,8 @@
 import exec { Script }
 import json
 import server/scenarios {
-  CommandResult, power_loss, read_file, run_command, start_command, wait, write_file,
+  CommandResult, power_loss, read_file, run_command, set_disk_fault, start_command, wait,
+  write_file,
 }
 import ./record { Outcome, Record }
 import ./trials { Trial }
@@ -163,5 +164,72 @@ test "a damaged record is refused, and left as it is" {
     }
 
     expect read_file("burn/record.json") == damaged
+  })
+}
+
+test "a signal stops the burn-in, which later runs that trial again in full" {
+  on_laptop(() => {
+    process = start_command(run_line)
+    wait(110s)
+    process.signal(each(:term, :int, :hup, :quit, :tstp))
+    expect process.wait_for_exit(1s) == 0
+    power_loss()
+    expect outcomes()[1..] == [:stopped] and saved().running is none
+
+    _ = start_command(run_line)
+    wait(59s)
+    expect saved().running?.trial == :alone("cpu")
+    wait(6m)
+    expect ask_status().exit_code == 0
+  })
+}
+
+test "a shutdown is recorded even if the power goes before a slow test has exited" {
+  on_laptop(() => {
+    script("churn", Script { steps: [:sleep(24h)], ignores_signals: true })
+    process = start_command(run_line)
+
+    // At 65s, the trial's time is up and the daemon is already waiting for that test.
+    wait(each(30s, 65s))
+    process.signal(:int)
+    wait(500ms)
+    process.signal(:int)
+    expect process.wait_for_exit(500ms) is none
+    power_loss()
+    expect outcomes() == [:stopped] and saved().running is none
+  })
+}
+
+test "a shutdown that reaches a test before the daemon isn't a failure" {
+  on_laptop(() => {
+    script("spin", Script { steps: [:sleep(30s)], code: 143 })
+    process = start_command(run_line)
+    wait(31s)
+    process.signal(:term)
+    expect process.wait_for_exit(1s) == 0 and outcomes() == [:stopped]
+  })
+}
+
+test "a failure isn't forgotten if a shutdown comes while the other tests are stopping" {
+  on_laptop(() => {
+    script("spin", Script { steps: [:sleep(30s)], code: 1 })
+    script("churn", Script { steps: [:sleep(24h)], ignores_signals: true })
+    process = start_command(run_line)
+    wait(35s)
+    process.signal(:term)
+    expect process.wait_for_exit(20s) == 0 and outcomes() == [:test_failed("cpu", :exited(1))]
+  })
+}
+
+test "a shutdown in the middle of a save isn't a freeze" {
+  on_laptop(() => {
+    process = start_command(run_line)
+    wait(59s)
+    set_disk_fault(:slow(1s))
+    wait(500ms * each(1..20))
+    process.signal(:term)
+    expect process.wait_for_exit(1m) == 0
+    power_loss()
+    expect saved().running is none and not saved().attempts.any(attempt => attempt.is_failure())
   })
 }

@@ -13,6 +13,10 @@ const grace = 10s
 // How long a command's background processes may outlast it.
 const straggler_time = 1s
 
+// When the system shuts down, it signals the tests as well as the daemon, in no fixed order. So a
+// test's end is only held against it if no request to stop arrives within this time.
+const shutdown_margin = 2s
+
 // Each test's output goes to a file in `logs`.
 pub type Workload { tests: List<Test>, logs: Path, commands: children.Children<Name> }
 
@@ -21,10 +25,14 @@ pub fn Workload.new(tests: [Test], logs: Path) -> Workload {
   Workload { tests: copy tests, logs, commands: children.Children<Name>.new(0) }
 }
 
+// Canceling the task is a request to stop. This then returns at once, so that the caller can record
+// the request before it waits for the tests with `stop_all`.
 pub fn Workload.run(edit self, trial_time: Duration) -> Outcome {
   outcome = @keep_running(trial_time)
-  @stop_all()
-  outcome
+  @wind_down()
+
+  // A trial hasn't completed until the laptop has come through stopping its tests.
+  if outcome is :completed(_) and tasks.is_canceled() { :stopped } else { outcome }
 }
 
 fn Workload.keep_running(edit self, trial_time: Duration) -> Outcome {
@@ -34,9 +42,10 @@ fn Workload.keep_running(edit self, trial_time: Duration) -> Outcome {
   began = Clock.monotonic()
   loop {
     tasks.limit_waits(trial_time - clock.since(began), () => @commands.wait())
+    if tasks.is_canceled() { return :stopped }
     while @commands.next() is some(event) {
       if event is :exited(name, ending) and trouble_in(name, ending) is some(trouble) {
-        return trouble
+        return if tasks.sleep(shutdown_margin) is :woke { trouble } else { :stopped }
       }
     }
 
@@ -82,4 +91,14 @@ fn trouble_in(test: Name, ending: exec.RunResult) -> Outcome? {
 }
 
 // Programs differ in how they exit at SIGTERM, so that isn't held against them.
+fn Workload.wind_down(edit self) {
+  if tasks.is_canceled() { return }
+  for test in @tests { @commands.stop(test.name) }
+  while not @commands.is_empty() and not tasks.is_canceled() {
+    @commands.wait()
+    while @commands.next() is not none {}
+  }
+}
+
+// Stops whatever is still running, and waits for it even in a canceled task.
 pub fn Workload.stop_all(edit self) { @commands.stop_all() }
