@@ -4,5 +4,7 @@ stet 55 sha384:26ddffcae810c9e652173bd82c143449b901fbec22662ef3d37be99e9c436ea6b
 limits src/main.stet
   may read $--tests
   may edit $--folder
+  may listen on $--folder/control.sock
+  may connect to $--folder/control.sock
   may run /bin/sh -c *
   only src/workload may use programs

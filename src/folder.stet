@@ -12,6 +12,7 @@ pub type Folder { top: Path }
 pub fn Folder.at(top: Path) -> Folder { Folder { top } }
 
 fn Folder.record_file(self) -> Path { "{@top}/record.json" }
+pub fn Folder.socket(self) -> Path { "{@top}/control.sock" }
 
 // Makes the folder if it's new, and keeps other daemons out of it. The system releases the lock
 // however this process ends.

@@ -1,15 +1,18 @@
 // burnin run --folder FOLDER --tests FILE [--time DURATION]
 // burnin status --folder FOLDER
+// burnin stop --folder FOLDER
 import cli
 import error
 import io
+import net
 import sockets
+import system
 import tasks
+import ./control { Reply, Shutdown, ShutdownState, Status }
 import ./daemon
-import ./diagnosis
 import ./folder { Folder }
 import ./plan { Plan, TrialTime }
-import ./report
+import ./record { Record }
 
 // Runs overlapping stress tests on a laptop, and narrows down which of them make it freeze.
 data Burnin {
@@ -20,6 +23,7 @@ data Burnin {
 type Action =
   | run(RunOptions)  // be the daemon: begin the burn-in, or carry on with it
   | status           // print the report so far
+  | stop             // stop the daemon, without that counting as a freeze
 
 data RunOptions {
   tests: cli.File,        // the tests, with a line such as "cpu: stress-ng --cpu 0" for each
@@ -42,20 +46,60 @@ fn run(folder: Folder, options: RunOptions) -> u8 {
   wanted = read_plan(options.tests.path(), options.time)
   _lock = folder.occupy()
   var record = folder.resume(wanted)
+  listener = net.listen_at(folder.socket())
 
   // Unlike `until_signal`, this doesn't let a second Ctrl-C end the program before the first is
   // recorded. Ctrl-Z stops the burn-in too, as it would otherwise leave the tests unwatched.
   sockets.receive_signals([:term, :int, :hup, :quit, :tstp], signals => {
-    tasks.cancel_when(() => daemon.run_trials(folder, edit record), () => { _ = signals.next() })
+    with Shutdown = ShutdownState.new() {
+      tasks.cancel_when(
+        () => work_until_stopped(folder, edit record, signals),
+        () => control.serve(listener, folder),
+      )
+    }
   })
 
   0
 }
 
+fn work_until_stopped(folder: Folder, edit record: Record, signals: sockets.SignalQueue) {
+  tasks.cancel_when(
+    () => {
+      daemon.run_trials(folder, edit record)
+      _ = tasks.sleep(forever)  // The daemon stays, for the volunteer to ask for its verdict.
+    },
+    () => { _ = tasks.race(control.wait_for_stop, () => signals.next()) },
+  )
+  Shutdown.confirm()
+}
+
 fn status(folder: Folder) -> u8 {
-  record = folder.load() else fail error.other("no burn-in has been started in that folder")
-  io.write_stdout(report.render(record, is_live: false))
-  diagnosis.verdict(record).exit_code
+  found = match control.ask(folder, :status) {
+    some(:status(live)) => live
+    some(other) => fail unexpected(other)
+    none => {
+      record = folder.load() else fail error.other("no burn-in has been started in that folder")
+      Status.of(record, is_live: false)
+    }
+  }
+
+  io.write_stdout(found.report)
+  found.verdict.exit_code
+}
+
+fn stop(folder: Folder) -> u8 {
+  reply = control.ask(folder, :stop) else fail error.other("the daemon isn't running")
+  if reply is not :stopped { fail unexpected(reply) }
+  Console.print("Stopped. It's safe to turn the laptop off.")
+  0
+}
+
+fn unexpected(reply: Reply) -> error.Error {
+  if reply is :error(message) {
+    error.other(system.unquoted_line(message))
+  } else {
+    error.other("the daemon answered another question")
+  }
 }
 
 fn main() -> u8 {
@@ -64,6 +108,7 @@ fn main() -> u8 {
   match burnin.command {
     :run(options) => run(here, options)
     :status => status(here)
+    :stop => stop(here)
   } catch e {
     io.report(error_exit_code, "burnin: {e}")
   }

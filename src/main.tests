@@ -1,10 +1,13 @@
 // These tests run the real main on a simulated laptop.
 import exec { Script }
 import json
+import net
+import tasks
 import server/scenarios {
-  CommandResult, power_loss, read_file, run_command, set_disk_fault, start_command, wait,
+  CommandResult, DiskFault, power_loss, read_file, run_command, set_disk_fault, start_command, wait,
   write_file,
 }
+import ./diagnosis
 import ./record { Outcome, Record }
 import ./trials { Trial }
 
@@ -231,5 +234,63 @@ test "a shutdown in the middle of a save isn't a freeze" {
     expect process.wait_for_exit(1m) == 0
     power_loss()
     expect saved().running is none and not saved().attempts.any(attempt => attempt.is_failure())
+  })
+}
+
+fn ask_to_stop() -> CommandResult { run_command("stop --folder burn") }
+
+const stopped = CommandResult { stdout: "Stopped. It's safe to turn the laptop off.\n" }
+
+test "the daemon says what it's running, and stays to give its verdict" {
+  on_laptop(() => {
+    process = start_command(run_line)
+    wait(70s)
+    result = ask_status()
+    expect result.exit_code == 4 and result.stdout.contains("Running now: cpu alone")
+
+    wait(9m)
+    expect ask_status().exit_code == 0 and process.exit_code() is none
+    expect ask_to_stop() == stopped and process.wait_for_exit(1s) == 0
+    expect ask_status().exit_code == 0
+    expect ask_to_stop() == refusal("the daemon isn't running")
+  })
+}
+
+test "several callers can ask at once, and a stop is on the disk before it's confirmed" {
+  on_laptop(() => {
+    _ = start_command(run_line)
+    wait(10s)
+    simulate(only: [], () => {
+      expect tasks.map_index(3, _ => ask_status().stdout.contains("Running now")).all(yes => yes)
+      stops = tasks.map_index(2, _ => ask_to_stop())
+      expect stops.has(stopped)
+    })
+
+    power_loss()
+    expect outcomes() == [:stopped] and saved().running is none
+  })
+}
+
+test "a caller that stalls or talks nonsense doesn't hold up the others" {
+  on_laptop(() => {
+    _ = start_command(run_line)
+    wait(10s)
+    silent = net.connect_at("burn/control.sock")
+    confused = net.connect_at("burn/control.sock")
+    confused.add("hello\n")
+    expect confused.next()?.utf8() == `{"error":"expected status or stop"}` + "\n"
+    expect ask_status().exit_code == 4
+    expect silent.next() is none
+    expect ask_to_stop() == stopped
+  })
+}
+
+test "a stop that couldn't be recorded isn't confirmed" {
+  on_laptop(() => {
+    process = start_command(run_line)
+    wait(10s)
+    set_disk_fault(each(DiskFault.error, DiskFault.error_after(1)))
+    expect ask_to_stop() == refusal("the daemon has stopped, but couldn't record that")
+    expect process.wait_for_exit(1s) == 2
   })
 }
