@@ -1,5 +1,116 @@
 #!/bin/sh
-# Runs the built program, $PROGRAM, in an empty folder.
+# Runs the built program, $PROGRAM, with real processes, signals and sockets, in an empty folder.
 set -eu
 
-"$PROGRAM" --help | grep -q usage
+daemon=
+trap '[ -z "$daemon" ] || kill -KILL "$daemon"' EXIT
+
+fail() {
+  echo "$folder: $1"
+  cat report daemon.log
+  exit 1
+}
+
+# Waits up to a minute for a command to succeed.
+await() {
+  tries=0
+  until "$@"; do
+    tries=$((tries + 1))
+    [ "$tries" -lt 600 ] || fail "gave up waiting for: $*"
+    sleep 0.1
+  done
+}
+
+start() {
+  "$PROGRAM" run --folder "$folder" --tests tests --time "$1" 2>> daemon.log &
+  daemon=$!
+  echo "$daemon" > daemon.pid
+}
+
+# Waits for the daemon to end, and checks its exit code.
+ends_with() {
+  code=0
+  wait "$daemon" || code=$?
+  daemon=
+  [ "$code" = "$1" ] || fail "expected the daemon to exit with $1, but got $code"
+}
+
+stop() {
+  "$PROGRAM" stop --folder "$folder" > /dev/null
+  ends_with 0
+}
+
+status_is() {
+  code=0
+  "$PROGRAM" status --folder "$folder" > report 2>&1 || code=$?
+  [ "$code" = "$1" ]
+}
+
+report_has() { grep -qE -- "$1" report || fail "expected '$1' in the report"; }
+is_gone() { ! kill -0 "$1" 2> /dev/null; }
+
+folder=sound
+cat > tests <<'END'
+steady: echo hello; sleep 60
+brief: sleep 0.2
+END
+start 1s
+await status_is 0
+stop
+grep -q hello sound/logs/1/steady.log
+
+# This laptop "freezes" when cpu runs while gpu does, by killing the daemon.
+folder=pair
+cat > tests <<'END'
+cpu: while flock -ns gpu.busy true; do sleep 0.05; done; touch frozen; kill -KILL $(cat daemon.pid)
+disk: sleep 60
+gpu: flock gpu.busy sleep 60
+END
+is_frozen_or_done() { [ -e frozen ] || status_is 1; }
+start 2s
+while await is_frozen_or_done; [ -e frozen ]; do
+  ends_with 137
+  await flock -n gpu.busy true
+  rm frozen
+  start 2s
+done
+stop
+report_has 'cpu \+ gpu +fails repeatably'
+[ "$(grep -c 'alone  *passed' report)" = 3 ] || fail "each test should pass alone"
+
+folder=crash
+echo 'memory: kill -SEGV $$' > tests
+start 1m
+await status_is 1
+stop
+report_has 'memory alone +attempt 2 .* memory was killed by signal 11'
+
+# Each way of stopping also ends a process that has left its test's session.
+folder=stops
+echo "cpu: setsid sh -c 'echo \$\$ > pid; exec sleep 60' & wait \$!" > tests
+for way in socket TERM INT QUIT TSTP everything; do
+  rm -f pid
+  start 1m
+  await test -s pid
+  case $way in
+    socket) stop ;;
+    everything) kill "$(cat pid)"; kill "$daemon"; ends_with 0 ;;
+    *) kill -s "$way" "$daemon"; ends_with 0 ;;
+  esac
+  is_gone "$(cat pid)" || fail "$way left a test running"
+  status_is 4 || fail "expected an unfinished burn-in"
+  if grep -q 'freeze\|Unexplained' report; then fail "$way counted as a failure"; fi
+done
+
+folder=mistakes
+echo 'cpu: no-such-stress-tool' > tests
+start 1m
+ends_with 2
+status_is 4
+report_has 'cpu names a program that is missing'
+
+echo 'cpu: sleep 60 &' > tests
+start 1m
+ends_with 2
+status_is 4
+report_has 'cpu exits while its work is still in the background'
