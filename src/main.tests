@@ -3,9 +3,10 @@ import exec { Script }
 import json
 import net
 import tasks
+import unix
 import server/scenarios {
-  CommandResult, DiskFault, power_loss, read_file, run_command, set_disk_fault, start_command, wait,
-  write_file,
+  CommandResult, DiskFault, main_host, move_clock, power_loss, read_file, run_command,
+  set_disk_fault, start_command, wait, write_file,
 }
 import ./diagnosis
 import ./record { Outcome, Record }
@@ -292,5 +293,41 @@ test "a stop that couldn't be recorded isn't confirmed" {
     set_disk_fault(each(DiskFault.error, DiskFault.error_after(1)))
     expect ask_to_stop() == refusal("the daemon has stopped, but couldn't record that")
     expect process.wait_for_exit(1s) == 2
+  })
+}
+
+test "a trial that the laptop slept through is run again, and the laptop can still pass" {
+  on_laptop(() => {
+    _ = start_command(run_line)
+    wait(30s)
+    Process.read_clock.answer_next(Process.read_clock(:since_boot) + (8h).micros() * 1000)
+    wait(50s)
+    expect outcomes() == [:slept] and saved().running?.trial == :all_together
+    wait(7m)
+    expect ask_status().exit_code == 0
+  })
+}
+
+test "a freeze that the laptop comes back from counts, though the trial's time has passed" {
+  on_laptop(() => {
+    _ = start_command(run_line)
+    wait(30s)
+    main_host().pause(45s)
+    wait(50s)
+    expect outcomes() is [:stalled(_)]
+    wait(9m)
+    expect ask_status().exit_code == 3
+  })
+}
+
+test "setting the date doesn't shorten a trial, or interrupt it" {
+  on_laptop(() => {
+    _ = start_command(run_line)
+    wait(30s)
+    move_clock(each(24h, -24h))
+    wait(29s)
+    expect outcomes().is_empty()
+    wait(2s)
+    expect outcomes() is [:completed(_)]
   })
 }

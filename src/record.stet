@@ -7,8 +7,10 @@ import ./trials { Trial }
 pub type Outcome =
   | completed(ran_for: time.Seconds)
   | test_failed(test: Name, fault: Fault)
-  | interrupted  // The daemon found the attempt unfinished when it started.
-  | stopped      // Someone asked the daemon to shut down.
+  | interrupted                 // The daemon found the attempt unfinished when it started.
+  | stalled(gap: time.Seconds)  // The laptop froze for a while, and came back.
+  | slept                       // The laptop was suspended, as when its lid is closed.
+  | stopped                     // Someone asked the daemon to shut down.
   | not_run(test: Name, why: Obstacle)
 
 pub type Fault = exited(code: Int) | killed(signal: Int)
@@ -20,10 +22,10 @@ pub type Obstacle = no_program | needs_terminal | left_work_behind | refused(rea
 pub type Evidence = success | error | interruption | nothing
 
 pub table evidence_of(outcome: Outcome) -> Evidence {
-  :completed(_)              => :success
-  :test_failed(_, _)         => :error
-  :interrupted               => :interruption
-  :stopped or :not_run(_, _) => :nothing
+  :completed(_)                        => :success
+  :test_failed(_, _)                   => :error
+  :interrupted or :stalled(_)          => :interruption
+  :slept or :stopped or :not_run(_, _) => :nothing
 }
 
 pub data Running { trial: Trial, started: Moment }
@@ -33,7 +35,7 @@ pub fn Attempt.evidence(self) -> Evidence { evidence_of(@outcome) }
 
 pub fn Attempt.is_failure(self) -> Bool {
   claim if @outcome is :stopped { not result }
-  claim if @outcome is :interrupted | :test_failed(_, _) { result }
+  claim if @outcome is :interrupted | :stalled(_) | :test_failed(_, _) { result }
 
   @evidence() is :error | :interruption
 }

@@ -90,6 +90,8 @@ pub fn describe(outcome: Outcome) -> Text {
     :test_failed(test, :exited(code)) => "{test} exited with code {code}"
     :test_failed(test, :killed(signal)) => "{test} was killed by signal {signal}"
     :interrupted => "possible freeze"
+    :stalled(gap) => "froze for {gap.seconds()}s, and came back"
+    :slept => "the laptop went to sleep, so this doesn't count"
     :stopped => "stopped on request"
     :not_run(test, why) => "{test} {describe_obstacle(why)}"
   }

@@ -1,11 +1,11 @@
 // Runs one trial's commands side by side, for the trial's time.
 import children
-import clock
 import exec
 import system
 import tasks
 import ./plan { Name, Test }
 import ./record { Outcome }
+import ./stopwatch { Stopwatch }
 
 // How long a test has to clean up, between SIGTERM and SIGKILL.
 const grace = 10s
@@ -39,18 +39,18 @@ fn Workload.keep_running(edit self, trial_time: Duration) -> Outcome {
   @start_idle_tests()
 
   // The time only begins once they're all running.
-  began = Clock.monotonic()
+  var watch = Stopwatch.new(stopwatch.read_clocks())
   loop {
-    tasks.limit_waits(trial_time - clock.since(began), () => @commands.wait())
+    tasks.limit_waits(min(trial_time - watch.elapsed(), stopwatch.tick), () => @commands.wait())
     if tasks.is_canceled() { return :stopped }
+    if watch.advance(stopwatch.read_clocks()) is some(interruption) { return interruption }
     while @commands.next() is some(event) {
       if event is :exited(name, ending) and trouble_in(name, ending) is some(trouble) {
         return if tasks.sleep(shutdown_margin) is :woke { trouble } else { :stopped }
       }
     }
 
-    ran_for = clock.since(began)
-    if ran_for >= trial_time { return :completed(ran_for) }
+    if watch.elapsed() >= trial_time { return :completed(watch.elapsed()) }
 
     // A test that has finished well goes round again, so that the overlap lasts.
     @start_idle_tests()

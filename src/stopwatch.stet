@@ -1,0 +1,39 @@
+// Measures how long a trial has run without a break. The daemon looks at the clocks about once a
+// second, so a long gap between two looks means that the laptop wasn't working.
+import unix
+import ./record { Outcome }
+
+pub const tick = 1s
+
+// A laptop that doesn't let the daemon run for this long has frozen, even if it then recovers.
+const longest_gap = 30s
+
+// The two clocks aren't read at the same instant, so they never agree exactly.
+const shortest_sleep = 1s
+
+// `awake` stands still while the laptop is suspended, and `since_boot` doesn't. Neither moves when
+// the date is set.
+pub data Reading { awake: MonotonicTime, since_boot: Duration }
+
+pub fn read_clocks() -> Reading {
+  Reading {
+    awake: Clock.monotonic(),
+    since_boot: Duration.from_ms(Process.read_clock(:since_boot) / 1_000_000),
+  }
+}
+
+pub type Stopwatch { pub readonly began: Reading, pub readonly latest: Reading }
+
+pub fn Stopwatch.new(now: Reading) -> Stopwatch { Stopwatch { began: now, latest: now } }
+
+pub fn Stopwatch.elapsed(self) -> Duration { @latest.awake - @began.awake }
+
+// Takes the next reading. Returns the trial's outcome if there has been a break since the last.
+pub fn Stopwatch.advance(edit self, now: Reading) -> Outcome? {
+  claim @latest == now and @began == old @began
+
+  gap = now.awake - @latest.awake
+  asleep = now.since_boot - @latest.since_boot - gap
+  @latest = now
+  if gap >= longest_gap { :stalled(gap) } else if asleep >= shortest_sleep { :slept } else { none }
+}

@@ -1,0 +1,17 @@
+fn reading(awake: Duration, asleep: Duration = 0s) -> Reading {
+  Reading { awake: MonotonicTime.distant_past() + awake, since_boot: 1h + awake + asleep }
+}
+
+test "a busy laptop may be late, but half a minute is a freeze" {
+  var watch = Stopwatch.new(reading(0s))
+  expect watch.advance(reading(29s)) is none and watch.advance(reading(58s)) is none
+  expect watch.elapsed() == 58s
+  expect watch.advance(reading(88s)) == :stalled(30s)
+}
+
+test "a sleep is a break, but it isn't a freeze and doesn't hide one" {
+  var watch = Stopwatch.new(reading(0s))
+  expect watch.advance(reading(1s, asleep: 5ms)) is none
+  expect watch.advance(reading(2s, asleep: 8h)) == :slept
+  expect watch.advance(reading(62s, asleep: 9h)) == :stalled(1m)
+}
