@@ -12,7 +12,13 @@ import ./workload { Workload }
 // Returns when there's a verdict, or when the task is canceled, which is a request to stop.
 pub fn run_trials(folder: Folder, edit record: Record) {
   while diagnosis.next_trial(record) is some(trial) {
+    // A test wouldn't be running alone if part of an earlier one were still there.
+    is_idle = workload.wait_until_idle(folder.tests_lock())
     if tasks.is_canceled() { return }
+    if not is_idle {
+      fail error.other("an earlier test won't end, so restart the laptop")
+    }
+
     attempt(folder, edit record, trial)
   }
 
@@ -21,7 +27,7 @@ pub fn run_trials(folder: Folder, edit record: Record) {
 
 fn attempt(folder: Folder, edit record: Record, trial: Trial) {
   number = record.attempts.size + 1
-  var load = Workload.new(trial.tests(record.plan), folder.make_logs(number))
+  var load = Workload.new(trial.tests(record.plan), folder.make_logs(number), folder.tests_lock())
   log(number, trial, "starting")
   record.begin(trial, Clock.now())
   folder.save(record)

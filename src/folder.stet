@@ -13,6 +13,7 @@ pub fn Folder.at(top: Path) -> Folder { Folder { top } }
 
 fn Folder.record_file(self) -> Path { "{@top}/record.json" }
 pub fn Folder.socket(self) -> Path { "{@top}/control.sock" }
+pub fn Folder.tests_lock(self) -> Path { "{@top}/tests.lock" }
 
 // Makes the folder if it's new, and keeps other daemons out of it. The system releases the lock
 // however this process ends.

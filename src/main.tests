@@ -1,5 +1,6 @@
 // These tests run the real main on a simulated laptop.
 import exec { Script }
+import io
 import json
 import net
 import tasks
@@ -329,5 +330,32 @@ test "setting the date doesn't shorten a trial, or interrupt it" {
     expect outcomes().is_empty()
     wait(2s)
     expect outcomes() is [:completed(_)]
+  })
+}
+
+test "a test that can't be killed counts against its trial, and no other runs beside it" {
+  on_laptop(() => {
+    process = start_command(run_line)
+    wait(10s)
+    hung_process = io.lock("burn/tests.lock", shared: true)
+    expect process.wait_for_exit(10m) == 2 and process.stderr().contains("restart the laptop")
+    expect outcomes() == [:stuck] and commands_started().size == 3
+
+    _ = start_command(run_line)
+    wait(1m)
+    expect commands_started().size == 3
+    _ = take hung_process
+    wait(1s)
+    expect saved().running?.trial == :alone("cpu")
+  })
+}
+
+test "a stop while the daemon waits for a killed test to go isn't a failure" {
+  on_laptop(() => {
+    _ = start_command(run_line)
+    wait(10s)
+    _slow_process = io.lock("burn/tests.lock", shared: true)
+    wait(1m)
+    expect ask_to_stop() == stopped and outcomes() == [:stopped]
   })
 }

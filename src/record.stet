@@ -9,6 +9,7 @@ pub type Outcome =
   | test_failed(test: Name, fault: Fault)
   | interrupted                 // The daemon found the attempt unfinished when it started.
   | stalled(gap: time.Seconds)  // The laptop froze for a while, and came back.
+  | stuck                       // A test hung in the kernel, and couldn't be killed.
   | slept                       // The laptop was suspended, as when its lid is closed.
   | stopped                     // Someone asked the daemon to shut down.
   | not_run(test: Name, why: Obstacle)
@@ -22,10 +23,10 @@ pub type Obstacle = no_program | needs_terminal | left_work_behind | refused(rea
 pub type Evidence = success | error | interruption | nothing
 
 pub table evidence_of(outcome: Outcome) -> Evidence {
-  :completed(_)                        => :success
-  :test_failed(_, _)                   => :error
-  :interrupted or :stalled(_)          => :interruption
-  :slept or :stopped or :not_run(_, _) => :nothing
+  :completed(_)                         => :success
+  :test_failed(_, _)                    => :error
+  :interrupted or :stalled(_) or :stuck => :interruption
+  :slept or :stopped or :not_run(_, _)  => :nothing
 }
 
 pub data Running { trial: Trial, started: Moment }
@@ -35,7 +36,7 @@ pub fn Attempt.evidence(self) -> Evidence { evidence_of(@outcome) }
 
 pub fn Attempt.is_failure(self) -> Bool {
   claim if @outcome is :stopped { not result }
-  claim if @outcome is :interrupted | :stalled(_) | :test_failed(_, _) { result }
+  claim if @outcome is :interrupted | :stalled(_) | :stuck | :test_failed(_, _) { result }
 
   @evidence() is :error | :interruption
 }

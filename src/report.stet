@@ -91,6 +91,7 @@ pub fn describe(outcome: Outcome) -> Text {
     :test_failed(test, :killed(signal)) => "{test} was killed by signal {signal}"
     :interrupted => "possible freeze"
     :stalled(gap) => "froze for {gap.seconds()}s, and came back"
+    :stuck => "a test hung, and couldn't be killed"
     :slept => "the laptop went to sleep, so this doesn't count"
     :stopped => "stopped on request"
     :not_run(test, why) => "{test} {describe_obstacle(why)}"

@@ -1,6 +1,7 @@
 // Runs one trial's commands side by side, for the trial's time.
 import children
 import exec
+import io
 import system
 import tasks
 import ./plan { Name, Test }
@@ -17,12 +18,30 @@ const straggler_time = 1s
 // test's end is only held against it if no request to stop arrives within this time.
 const shutdown_margin = 2s
 
-// Each test's output goes to a file in `logs`.
-pub type Workload { tests: List<Test>, logs: Path, commands: children.Children<Name> }
+// How long a killed test may take to go. One that's flushing an old disk can need a while.
+const dying_time = 2m
 
-pub fn Workload.new(tests: [Test], logs: Path) -> Workload {
+// Each test's output goes to a file in `logs`. Its processes inherit a shared lock on `lock_file`,
+// so the kernel knows whether any of them is left, even if the daemon that started it is gone.
+pub type Workload {
+  tests: List<Test>,
+  logs: Path,
+  lock_file: Path,
+  commands: children.Children<Name>,
+}
+
+pub fn Workload.new(tests: [Test], logs: Path, lock_file: Path) -> Workload {
   // The commands aren't sent any input, so they need no room to queue it.
-  Workload { tests: copy tests, logs, commands: children.Children<Name>.new(0) }
+  Workload { tests: copy tests, logs, lock_file, commands: children.Children<Name>.new(0) }
+}
+
+// Waits until no process of any test is left. Returns false if one stays, or the task is canceled.
+pub fn wait_until_idle(lock_file: Path) -> Bool {
+  _probe = io.lock(lock_file, dying_time) catch io.Error { reason: :busy | :canceled, .. } {
+    return false
+  }
+
+  true
 }
 
 // Canceling the task is a request to stop. This then returns at once, so that the caller can record
@@ -30,9 +49,11 @@ pub fn Workload.new(tests: [Test], logs: Path) -> Workload {
 pub fn Workload.run(edit self, trial_time: Duration) -> Outcome {
   outcome = @keep_running(trial_time)
   @wind_down()
+  if outcome is not :completed(_) { return outcome }
 
   // A trial hasn't completed until the laptop has come through stopping its tests.
-  if outcome is :completed(_) and tasks.is_canceled() { :stopped } else { outcome }
+  is_idle = wait_until_idle(@lock_file)
+  if tasks.is_canceled() { :stopped } else if is_idle { outcome } else { :stuck }
 }
 
 fn Workload.keep_running(edit self, trial_time: Duration) -> Outcome {
@@ -60,18 +81,30 @@ fn Workload.keep_running(edit self, trial_time: Duration) -> Outcome {
 fn Workload.start_idle_tests(edit self) {
   for test in @tests {
     if @commands.has(test.name) { continue }
-    options = exec.Start {
-      output: :file("{@logs}/{test.name}.log", :append),
-      error: :same_as_output,
-      // Nothing that a test starts may live on into a trial that it isn't part of.
-      group: :tree(straggler_time),
-    }
-
-    started = exec.start(exec.any_shell("/bin/sh", test.command), options)
+    started = @start(test)
     if not @commands.add(test.name, started, forever, exec.StopOptions { grace }) {
       panic("the test was idle")
     }
   }
+}
+
+fn Workload.start(self, test: Test) -> exec.StartResult {
+  lock = io.lock(@lock_file, shared: true) catch e { return :failed(e.reason) }
+  inherited = match Exec.from_file(lock.file, 0) {
+    :ok(descriptor) => descriptor
+    :failed(reason) => return :failed(reason)
+  }
+
+  options = exec.Start {
+    output: :file("{@logs}/{test.name}.log", :append),
+    error: :same_as_output,
+    extra_fds: [inherited.id()],
+    input_permit: exec.any_input(),  // Any descriptor counts as input, even this empty file.
+    // Nothing that a test starts may live on into a trial that it isn't part of.
+    group: :tree(straggler_time),
+  }
+
+  exec.start(exec.any_shell("/bin/sh", test.command), options)
 }
 
 // Says what's wrong with how a command ended, or none if it finished well.

@@ -70,7 +70,6 @@ is_frozen_or_done() { [ -e frozen ] || status_is 1; }
 start 2s
 while await is_frozen_or_done; [ -e frozen ]; do
   ends_with 137
-  await flock -n gpu.busy true
   rm frozen
   start 2s
 done
@@ -92,6 +91,8 @@ for way in socket TERM INT QUIT TSTP everything; do
   rm -f pid
   start 1m
   await test -s pid
+  [ "$(readlink "/proc/$(cat pid)/fd/3")" -ef stops/tests.lock ] || fail "a test lacks the lock"
+  if flock -n stops/tests.lock true; then fail "the tests' lock isn't held"; fi
   case $way in
     socket) stop ;;
     everything) kill "$(cat pid)"; kill "$daemon"; ends_with 0 ;;
