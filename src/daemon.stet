@@ -1,5 +1,6 @@
 // Works through the trials, and keeps the record on the disk ahead of what's running.
 import error
+import io
 import system
 import tasks
 import ./diagnosis
@@ -28,13 +29,19 @@ pub fn run_trials(folder: Folder, edit record: Record) {
 fn attempt(folder: Folder, edit record: Record, trial: Trial) {
   number = record.attempts.size + 1
   var load = Workload.new(trial.tests(record.plan), folder.make_logs(number), folder.tests_lock())
+  folder.reserve_room(record)
   log(number, trial, "starting")
   record.begin(trial, Clock.now())
   folder.save(record)
 
   outcome = load.run(record.plan.trial_time)
   record.finish(outcome)
-  folder.save(record)
+  folder.save(record) catch io.Error { reason: :full, .. } {
+    // A test that's still running would take the room as soon as it was released.
+    load.stop_all()
+    folder.release_room()
+    folder.save(record)
+  }
 
   // Only now, since a shutdown may cut the power before slow tests have exited.
   load.stop_all()

@@ -2,16 +2,21 @@
 import error
 import io
 import json
+import random
 import system
 import tasks
 import ./plan { Plan }
 import ./record { Record }
+
+// Enough for one more attempt in the record, and for the file system's own bookkeeping.
+const reserve_margin_bytes = 64 << 10
 
 pub type Folder { top: Path }
 
 pub fn Folder.at(top: Path) -> Folder { Folder { top } }
 
 fn Folder.record_file(self) -> Path { "{@top}/record.json" }
+fn Folder.reserve_file(self) -> Path { "{@top}/reserve" }
 pub fn Folder.socket(self) -> Path { "{@top}/control.sock" }
 pub fn Folder.tests_lock(self) -> Path { "{@top}/tests.lock" }
 
@@ -43,9 +48,22 @@ pub fn Folder.load(self) -> Record? {
 // After a freeze the file has the old record or the new one, and once this returns, the new one.
 // A request to stop doesn't interrupt it, since that request has to be saved too.
 pub fn Folder.save(self, record: Record) {
-  text = json.pretty(json.encode(record)) + "\n"
-  tasks.uncanceled(forever, () => io.save(@record_file(), text))
+  tasks.uncanceled(forever, () => io.save(@record_file(), encode(record)))
 }
+
+fn encode(record: Record) -> Text { json.pretty(json.encode(record)) + "\n" }
+
+// A test may fill the disk. So before it starts, this sets aside the room to record how it ended.
+pub fn Folder.reserve_room(self, record: Record) {
+  size = encode(record).size + reserve_margin_bytes
+
+  // Zeros would take no room on a disk that compresses.
+  var noise = random.new(0)
+  filler = List.filled_by(size, _ => u8(noise.below(256)))
+  tasks.uncanceled(forever, () => io.save(@reserve_file(), filler))
+}
+
+pub fn Folder.release_room(self) { tasks.uncanceled(forever, () => io.remove(@reserve_file())) }
 
 // Takes up the burn-in where it was left, or begins one. The caller has to occupy the folder.
 pub fn Folder.resume(self, plan: Plan) -> Record {
@@ -64,6 +82,7 @@ pub fn Folder.resume(self, plan: Plan) -> Record {
     record = Record.new(plan)
   }
 
+  @release_room()
   @save(record)
   record
 }

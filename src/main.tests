@@ -359,3 +359,28 @@ test "a stop while the daemon waits for a killed test to go isn't a failure" {
     expect ask_to_stop() == stopped and outcomes() == [:stopped]
   })
 }
+
+fn fill_disk() {
+  main_host().edit_disk(disk => { disk.free_bytes = 0 })
+}
+
+test "a stop is recorded even if a test has filled the disk" {
+  on_laptop(() => {
+    _ = start_command(run_line)
+    wait(10s)
+    fill_disk()
+    expect ask_to_stop() == stopped
+    power_loss()
+    expect outcomes() == [:stopped] and saved().running is none
+  })
+}
+
+test "with no room for the next trial, the daemon ends without starting it" {
+  on_laptop(() => {
+    process = start_command(run_line)
+    wait(10s)
+    fill_disk()
+    expect process.wait_for_exit(1m) == 2 and commands_started().size == 3
+    expect outcomes() is [:completed(_)] and saved().running is none
+  })
+}
