@@ -1,5 +1,6 @@
 // Works through the trials, and keeps the record on the disk ahead of what's running.
 import error
+import exec
 import io
 import system
 import tasks
@@ -26,7 +27,27 @@ pub fn run_trials(folder: Folder, edit record: Record) {
   Log.line(system.unquoted_line(report.headline(diagnosis.verdict(record))))
 }
 
-fn attempt(folder: Folder, edit record: Record, trial: Trial) {
+pub fn attempt(folder: Folder, edit record: Record, trial: Trial) {
+  // Whenever a program is started, the latest save has succeeded, and says that this trial is
+  // running. The trial's own tests are the ones that are run.
+  claim before exec.start(_, _) {
+    last Folder.save(_, saved) returned _
+      and saved.running is some(running)
+      and running.trial == trial
+  }
+
+  claim before Workload.new(tests, _, _) {
+    every test in tests { trial.includes(test.name) }
+  }
+
+  // Unless the daemon ends with an error, the outcome is saved and nothing is left unfinished.
+  claim if succeeds {
+    last Folder.save(_, saved) returned _
+      and saved.running is none
+      and last Workload.run(_, _) returned ended
+      and saved.attempts.last()?.outcome == ended
+  }
+
   number = record.attempts.size + 1
   var load = Workload.new(trial.tests(record.plan), folder.make_logs(number), folder.tests_lock())
   folder.reserve_room(record)

@@ -24,6 +24,15 @@ pub table Verdict | exit_code: u8 {
 }
 
 pub fn standing(record: Record, trial: Trial) -> Standing {
+  // A trial is only given up on if it, or a part of it, has failed twice.
+  claim if result is :blamed | :skipped {
+    any cause in record.attempts {
+      cause.trial.is_within(trial)
+        and record.attempts.count(attempt => attempt.trial == cause.trial and attempt.is_failure())
+          >= 2
+    }
+  }
+
   failures = failure_count(record, trial)
   if has_repeatable_part(record, trial) { return :skipped }
   if failures >= failures_to_be_sure { return :blamed }

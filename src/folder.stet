@@ -6,7 +6,7 @@ import random
 import system
 import tasks
 import ./plan { Plan }
-import ./record { Record }
+import ./record { Attempt, Record }
 
 // Enough for one more attempt in the record, and for the file system's own bookkeeping.
 const reserve_margin_bytes = 64 << 10
@@ -48,6 +48,8 @@ pub fn Folder.load(self) -> Record? {
 // After a freeze the file has the old record or the new one, and once this returns, the new one.
 // A request to stop doesn't interrupt it, since that request has to be saved too.
 pub fn Folder.save(self, record: Record) {
+  claim if succeeds { io.save returned _ }
+
   tasks.uncanceled(forever, () => io.save(@record_file(), encode(record)))
 }
 
@@ -67,6 +69,19 @@ pub fn Folder.release_room(self) { tasks.uncanceled(forever, () => io.remove(@re
 
 // Takes up the burn-in where it was left, or begins one. The caller has to occupy the folder.
 pub fn Folder.resume(self, plan: Plan) -> Record {
+  claim if succeeds { result.running is none and result.plan == plan }
+
+  // An attempt that was left unfinished is kept as an interruption.
+  claim if succeeds {
+    every Folder.load(_) returned loaded {
+      if loaded is some(found) and found.running is some(was) {
+        result.attempts
+          == found.attempts
+            + [Attempt { trial: was.trial, started: was.started, outcome: :interrupted }]
+      }
+    }
+  }
+
   var record = @load() else Record.new(plan)
   if record.running is some(running) {
     Log.line(system.unquoted_line("{running.trial.title()} never finished: a possible freeze"))

@@ -33,6 +33,9 @@ data RunOptions {
 Burnin is cli.Cli { folder as "--folder FOLDER", command as "COMMAND" }
 RunOptions is cli.Cli { tests as "--tests FILE", time as "--time DURATION" }
 
+// There's no other way to start a test than the one that records it first.
+claim never uses programs except [daemon.attempt]
+
 // The verdicts have the other codes.
 const error_exit_code: u8 = 2
 

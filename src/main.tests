@@ -384,3 +384,43 @@ test "with no room for the next trial, the daemon ends without starting it" {
     expect outcomes() is [:completed(_)] and saved().running is none
   })
 }
+
+// Faults strike as the first trial begins and ends, and as the next one starts.
+test "whatever fails, each trial that started is remembered, and only full runs make a pass" {
+  on_laptop(() => {
+    write_file("tests", "cpu: spin\ndisk: churn")
+    brief_run = "run --folder burn --tests tests --time 2s"
+    simulate(() => {
+      _ = start_command(brief_run)
+      wait(3s)
+    })
+
+    power_loss()
+    expect commands_started().size <= commands_recorded()
+    was_cut_off = read_file("burn/record.json") is not none and saved().running is not none
+
+    _ = start_command(brief_run)
+    wait(30s)
+    has_failed = outcomes().any(outcome => outcome is not :completed(_) | :stopped | :not_run(_, _))
+    expect has_failed or not was_cut_off
+    expect ask_status().exit_code == if has_failed { 3 } else { 0 }
+  })
+}
+
+// How many commands the attempts in the record would have started between them.
+fn commands_recorded() -> Int {
+  if read_file("burn/record.json") is none { return 0 }
+  var record = saved()
+  record.recover()
+  record.attempts.sum(attempt => attempt.trial.tests(record.plan).size)
+}
+
+test "whatever fails, a stop that was confirmed is never taken for a freeze" {
+  on_laptop(() => {
+    _ = start_command(run_line)
+    wait(10s)
+    result = simulate(() => ask_to_stop())
+    power_loss()
+    if result == stopped { expect outcomes() == [:stopped] and saved().running is none }
+  })
+}

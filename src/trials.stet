@@ -8,6 +8,8 @@ pub type Trial = alone(Name) | pair(Name, Name) | all_together
 pub Trial is Json
 
 pub fn Trial.includes(self, name: Str) -> Bool {
+  claim if self is :alone(only) { result == (name == only) }
+
   match self {
     :alone(only) => name == only
     :pair(first, second) => name == first or name == second
@@ -17,6 +19,15 @@ pub fn Trial.includes(self, name: Str) -> Bool {
 
 // Whether every test of this trial also runs in `other`, which may be the same trial.
 pub fn Trial.is_within(self, other: Trial) -> Bool {
+  claim if result {
+    every name: Text {
+      if @includes(name) { other.includes(name) }
+    }
+  }
+
+  claim if self == other or other is :all_together { result }
+  claim if self is :alone(only) and other.includes(only) { result }
+
   match self {
     :alone(only) => other.includes(only)
     :pair(first, second) => other.includes(first) and other.includes(second)

@@ -47,6 +47,8 @@ pub fn wait_until_idle(lock_file: Path) -> Bool {
 // Canceling the task is a request to stop. This then returns at once, so that the caller can record
 // the request before it waits for the tests with `stop_all`.
 pub fn Workload.run(edit self, trial_time: Duration) -> Outcome {
+  claim if succeeds and result is :completed(ran_for) { ran_for >= trial_time }
+
   outcome = @keep_running(trial_time)
   @wind_down()
   if outcome is not :completed(_) { return outcome }
