@@ -1,4 +1,5 @@
 // The daemon's Unix socket. A caller sends the line "status" or "stop", and gets a line of JSON.
+import cores
 import error
 import json { Json }
 import net
@@ -96,7 +97,10 @@ fn carry_out(request: Request?, folder: Folder) -> Reply {
 // This reads the saved record, which the daemon updates before it acts.
 fn status(folder: Folder) -> Reply {
   record = tasks.uncanceled(forever, () => folder.load()) else return :error("the record is gone")
-  :status(Status.of(record, is_live: true))
+
+  // A long report mustn't hold up the stopwatch, which would take that for a freeze.
+  found = cores.compute(() => Status.of(record, is_live: true))
+  :status(found else return :error("the daemon is busy or stopping, so ask again"))
 }
 
 fn stop() -> Reply {

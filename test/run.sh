@@ -103,6 +103,16 @@ for way in socket TERM INT QUIT TSTP everything; do
   if grep -q 'freeze\|Unexplained' report; then fail "$way counted as a failure"; fi
 done
 
+# A hundred tests run at once, and make a report of 5,051 trials.
+folder=many
+seq 100 | sed 's/.*/t&: sleep 60/' > tests
+start 1s
+has_passed_one() { status_is 4 && grep -q 't1 alone  *passed' report; }
+await has_passed_one
+stop
+report_has 'all together +passed'
+[ "$(grep -c 'passed$\|to do$' report)" = 5051 ] || fail "expected 5,051 trials"
+
 folder=mistakes
 echo 'cpu: no-such-stress-tool' > tests
 start 1m
