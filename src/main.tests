@@ -3,6 +3,7 @@ import exec { Script }
 import io
 import json
 import net
+import sockets
 import tasks
 import unix
 import server/scenarios {
@@ -422,5 +423,15 @@ test "whatever fails, a stop that was confirmed is never taken for a freeze" {
     result = simulate(() => ask_to_stop())
     power_loss()
     if result == stopped { expect outcomes() == [:stopped] and saved().running is none }
+  })
+}
+
+test "a caller who isn't known to be the daemon's user can't stop it" {
+  on_laptop(() => {
+    _ = start_command(run_line)
+    wait(10s)
+    Sockets.peer_credentials.answer_next(:unknown)
+    expect ask_to_stop().exit_code == 2
+    expect ask_status().stdout.contains("Running now: all together")
   })
 }
