@@ -19,3 +19,29 @@
 5. A laptop passes only after every test and pairing has completed its full time without
    interruption.
 6. A failure that has been recorded is never lost, and always shows in the report.
+
+## Other rules
+
+- Any unfinished attempt is a possible freeze, even if only the daemon was killed.
+- It's also an interruption if the daemon can't run for 30 seconds during a trial, or if a test is
+  still there two minutes after it was killed. No trial starts while such a test remains: the daemon
+  waits two minutes, and then exits.
+- A trial that the laptop slept through, or that was stopped, is neither a success nor a failure.
+  It's run again from the start.
+- SIGTERM, SIGINT, SIGHUP, SIGQUIT and Ctrl-Z are all requests to stop, and the daemon exits with 0.
+  Under nohup it ignores SIGHUP. `stop` only succeeds once the stop is on the disk.
+- A test's error doesn't count if a request to stop follows within two seconds, since a system
+  shutdown may signal the test first. Nor does how a test exits once it has been told to. It has ten
+  seconds to do so.
+- The first error ends its trial, and counts against the whole trial and not the one test.
+- A trial is skipped once a smaller part of it has failed twice.
+- An error only explains other errors, and an interruption only other interruptions.
+- A command that can't be run (exit code 126 or 127), needs the terminal, or exits while its work is
+  in the background isn't held against the laptop. The daemon says so, and exits with 2.
+- Once a folder has a result, its tests, their order and `--time` can't change. `--time` is ten
+  minutes by default, and at least a second.
+- A test's name has only ASCII letters, digits, `-` and `_`. Its command runs in the daemon's working
+  folder, with no input. Its log isn't trimmed, and a freeze may lose the end of it.
+- A damaged record is refused, and never replaced.
+- One daemon uses a folder at a time, and stays after its verdict until it's stopped. It answers
+  only its own user and root.

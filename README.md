@@ -2,3 +2,68 @@
 
 `burnin` runs overlapping stress tests on a donated laptop and, after a freeze, narrows down which
 test or combination brought it down.
+It's a daemon for Linux, which writes down what is running before each start.
+
+## Using it
+
+`stet build` makes tmp/main. Put that on the laptop's PATH as `burnin`.
+
+List the tests in a file, each as a name and a line for the shell. Then start the daemon, and check
+on it whenever you like:
+
+    cat > tests.txt <<'END'
+    # name: command
+    cpu: head -c 1G /dev/zero | sha256sum
+    memory: dd if=/dev/zero of=/dev/null bs=256M count=64
+    disk: dd if=/dev/urandom of=scratch bs=1M count=256 conv=fsync
+    END
+    burnin run --folder results --tests tests.txt --time 10m &
+
+    burnin status --folder results
+    burnin stop --folder results
+
+After a freeze or a stop, give the same `run` command again, or have the laptop give it at boot.
+**The folder has to be on a disk that outlasts a restart,** which a live USB system's home usually
+isn't, and each laptop needs a folder of its own.
+
+A *trial* runs some of the tests side by side for `--time`. The first has all of them, and then each
+runs alone and in each pair. When a trial fails, its tests are tried alone and in pairs again, and
+then so is the trial. `status` lists the repeatable failures, the unexplained ones and each trial,
+whether or not the daemon is running. It exits with the verdict:
+
+| Code | Verdict | Meaning |
+|-|-|-|
+| 0 | PASSED | Every trial ran its full time, and nothing went wrong |
+| 1 | FAILED | Some trial failed twice |
+| 3 | INCONCLUSIVE | Something went wrong, but it didn't happen again |
+| 4 | UNFINISHED | There are trials still to run |
+| 2 | | The command itself couldn't be carried out |
+
+A test fails by exiting with an error. One that exits with 0 is started again until the time is up,
+and whatever is still running then gets SIGTERM. So if a tool only reports errors as it finishes,
+give it a run that's shorter than `--time`. Output goes to results/logs/ATTEMPT/NAME.log.
+
+`status` and `stop` use the Unix socket results/control.sock. Another program can send it the line
+`status` or `stop`, and gets one line of JSON.
+
+## What's proved
+
+- No test is started unless the latest save succeeded, and says that its trial is running. Unless
+  the daemon ends with an error, the trial's outcome is then saved too.
+- On a restart, an unfinished attempt becomes an interruption, and one that was recorded as stopped
+  is never a failure. Noticing the request to stop is only tested.
+- Whatever is blamed has failed twice in a trial of just those tests. So a test is blamed alone only
+  if it failed while running alone. That the right trial does get blamed is only tested.
+- There's no verdict until each failure's tests have run in full again, alone and in pairs, apart
+  from trials that have a repeatable failure in them.
+- A laptop passes exactly when nothing has failed or is unfinished, and the record has a run of the
+  full time for each test, each pair and all together. Timing those runs is only tested.
+- Adding to the record never changes or drops an earlier attempt. Each failure is either counted as
+  unexplained, or involves a trial that's blamed. Printing them is only tested.
+
+## What's only tested
+
+The diagnosis is tried on every combination of weak spots that four tests can have. The whole
+daemon runs on a simulated laptop, with power cuts, signals, suspends, stalls, full and failing
+disks, and several callers at once. test/run.sh uses real processes, signals, locks and sockets,
+with a killed daemon standing in for a freeze. It hasn't been tried on a laptop that really froze.
