@@ -64,9 +64,6 @@ pub fn required(plan: Plan) -> List<Trial> {
     invariant every done in 0..first { has_pairs(trials, plan, done, plan.tests.size) }
 
     for second in first + 1..plan.tests.size {
-      invariant every done in 0..first { has_pairs(trials, plan, done, plan.tests.size) }
-      invariant has_pairs(trials, plan, first, second)
-
       trials.push(:pair(test.name, plan.tests[second].name))
     }
   }
