@@ -39,6 +39,19 @@ pub fn Folder.make_logs(self, attempt_number: Int) -> Path {
 // Returns none only if nothing has been saved. Starting afresh over a damaged record could forget a
 // freeze.
 pub fn Folder.load(self) -> Record? {
+  claim before io.read(path, _) { path == @record_file() }
+  claim if succeeds and result is none { io.read failed io.Error { reason: :missing, .. } }
+  claim if succeeds and result is some(found) {
+    any io.read(_, _) returned contents { is_saved_form(contents, found) }
+  }
+
+  // What `save` wrote is never refused, and is read as the same record.
+  claim every record: Record {
+    every io.read(_, _) returned contents {
+      if is_saved_form(contents, record) { succeeds and result == record }
+    }
+  }
+
   saved = io.read(@record_file()) catch io.Error { reason: :missing, .. } { return none }
   json.decode_saved<Record>(saved) catch e {
     fail error.other("{@record_file().display()} is damaged: {e}")
@@ -48,15 +61,29 @@ pub fn Folder.load(self) -> Record? {
 // After a freeze the file has the old record or the new one, and once this returns, the new one.
 // A request to stop doesn't interrupt it, since that request has to be saved too.
 pub fn Folder.save(self, record: Record) {
+  // It writes this record, to the file that `load` reads, and waits for the disk.
   claim if succeeds { io.save returned _ }
+  claim before io.save(path, contents, durable) {
+    path == @record_file() and is_saved_form(contents, record) and durable
+  }
 
   tasks.uncanceled(forever, () => io.save(@record_file(), encode(record)))
 }
 
-fn encode(record: Record) -> Text { json.pretty(json.encode(record)) + "\n" }
+fn encode(record: Record) -> Text {
+  claim is_saved_form(result, record)
+
+  json.pretty(json.encode(record)) + "\n"
+}
+
+spec fn is_saved_form(contents: [u8], record: Record) -> Bool {
+  is_utf8(json.unmarked(contents)) and json.means_as_saved(json.unmarked(contents), record)
+}
 
 // A test may fill the disk. So before it starts, this sets aside the room to record how it ended.
 pub fn Folder.reserve_room(self, record: Record) {
+  claim before io.save(path, _, _) { path == @reserve_file() }
+
   size = encode(record).size + reserve_margin_bytes
 
   // Zeros would take no room on a disk that compresses.
@@ -65,7 +92,11 @@ pub fn Folder.reserve_room(self, record: Record) {
   tasks.uncanceled(forever, () => io.save(@reserve_file(), filler))
 }
 
-pub fn Folder.release_room(self) { tasks.uncanceled(forever, () => io.remove(@reserve_file())) }
+pub fn Folder.release_room(self) {
+  claim before io.remove(path, _) { path == @reserve_file() }
+
+  tasks.uncanceled(forever, () => io.remove(@reserve_file()))
+}
 
 // Takes up the burn-in where it was left, or begins one. The caller has to occupy the folder.
 pub fn Folder.resume(self, plan: Plan) -> Record {

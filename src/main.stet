@@ -3,6 +3,7 @@
 // burnin stop --folder FOLDER
 import cli
 import error
+import exec
 import io
 import net
 import sockets
@@ -35,6 +36,20 @@ RunOptions is cli.Cli { tests as "--tests FILE", time as "--time DURATION" }
 
 // There's no other way to start a test than the one that records it first.
 claim never uses programs except [daemon.attempt]
+
+// Nothing can replace or remove the record but `Folder.save`. The other two only touch the reserve.
+claim never uses io.save except [Folder.save, Folder.reserve_room]
+claim never uses io.remove except [Folder.release_room]
+
+claim never uses files except [
+  files.read,
+  io.save,
+  io.remove,
+  io.lock,
+  io.make_folders,
+  io.make_private_folders,
+  exec.start,
+]
 
 // The verdicts have the other codes.
 const error_exit_code: u8 = 2

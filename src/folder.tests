@@ -1,0 +1,44 @@
+import system { FakeDisk }
+import ./plan as plans
+import ./record { Outcome }
+
+with Fs, Disk, FileInfo, FileControl = FakeDisk.new()
+
+fn new_folder() -> Folder {
+  io.make_folders("burn")
+  Folder.at("burn")
+}
+
+fn record_of(outcomes: [Outcome]) -> Record {
+  var record = Record.new(plans.parse("cpu: spin", 1500ms))
+  for outcome in outcomes {
+    record.begin(:alone("cpu"), Moment.epoch())
+    record.finish(outcome)
+  }
+
+  record
+}
+
+test "a power cut during a save leaves the old record or the new one" {
+  folder = new_folder()
+  before = record_of([:interrupted])
+  after = record_of([:interrupted, :stuck])
+  folder.save(before)
+
+  Disk.power_loss_after = each(0..10)
+  var was_saved = true
+  folder.save(after) catch _ { was_saved = false }
+  Disk.restart(each(0..10))
+  found = folder.load()
+  expect found == after or (found == before and not was_saved)
+}
+
+test "setting room aside and releasing it leave the record alone" {
+  folder = new_folder()
+  record = record_of([:interrupted])
+  folder.save(record)
+  folder.reserve_room(record)
+  expect folder.load() == record
+  folder.release_room()
+  expect folder.load() == record
+}
