@@ -113,6 +113,24 @@ pub fn Folder.resume(self, plan: Plan) -> Record {
     }
   }
 
+  // Nothing is saved until the old record has been read, and none of its results is dropped.
+  claim before Folder.save(target, saved) {
+    target == self
+      and last Folder.load(source) returned loaded
+      and source == self
+      and carries_on(saved, loaded, plan)
+  }
+
+  claim if succeeds { last Folder.save(_, saved) returned _ and saved == result }
+
+  // Unless the disk fails it, it only refuses to change a plan that has results.
+  claim if fails {
+    Folder.load failed _
+      or Folder.release_room failed _
+      or Folder.save failed _
+      or (last Folder.load returned some(found) and found.plan != plan and has_evidence(found))
+  }
+
   var record = @load() else Record.new(plan)
   if record.running is some(running) {
     Log.line(system.unquoted_line("{running.trial.title()} never finished: a possible freeze"))
@@ -131,4 +149,24 @@ pub fn Folder.resume(self, plan: Plan) -> Record {
   @release_room()
   @save(record)
   record
+}
+
+// Whether `next` has just the attempts that it should, given what was found in the folder.
+spec fn carries_on(next: Record, loaded: Record?, plan: Plan) -> Bool {
+  if loaded is some(found) and (found.plan == plan or has_evidence(found)) {
+    next.plan == found.plan
+      and next.attempts == match found.running {
+        some(was) => found.attempts
+          + [Attempt { trial: was.trial, started: was.started, outcome: :interrupted }]
+        none => found.attempts
+      }
+  } else {
+    next.attempts.is_empty()
+  }
+}
+
+// Whether the record says anything about the laptop, good or bad.
+spec fn has_evidence(record: Record) -> Bool {
+  record.running is not none
+    or any attempt in record.attempts { attempt.outcome is not :slept | :stopped | :not_run(_, _) }
 }

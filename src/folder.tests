@@ -1,3 +1,4 @@
+import sim
 import system { FakeDisk }
 import ./plan as plans
 import ./record { Outcome }
@@ -41,4 +42,48 @@ test "setting room aside and releasing it leave the record alone" {
   expect folder.load() == record
   folder.release_room()
   expect folder.load() == record
+}
+
+test "a restart keeps every attempt of a long record" {
+  folder = new_folder()
+  record = record_of([Outcome.test_failed("cpu", :exited(1))] + List.filled(200, Outcome.stopped))
+  folder.save(record)
+  expect folder.resume(record.plan) == record and folder.load() == record
+}
+
+const other_plan = plans.parse("cpu: spin slowly", 1500ms)
+
+test "one result of any kind fixes the plan" {
+  folder = new_folder()
+  outcome = each(
+    Outcome.completed(2s),
+    Outcome.test_failed("cpu", :exited(1)),
+    Outcome.interrupted,
+    Outcome.stalled(1m),
+    Outcome.stuck,
+  )
+
+  record = record_of([outcome, :stopped])
+  folder.save(record)
+  expect folder.resume(other_plan) fails error.Error(_)
+  expect folder.load() == record
+}
+
+test "until there's a result, another plan starts afresh" {
+  folder = new_folder()
+  folder.save(record_of([:slept, :stopped, :not_run("cpu", :no_program)]))
+  expect folder.resume(other_plan) == Record.new(other_plan)
+}
+
+test "whatever fails as the daemon restarts, a possible freeze is counted just once" {
+  folder = new_folder()
+  var record = record_of([:stuck])
+  record.begin(:alone("cpu"), Moment.epoch())
+  folder.save(record)
+  simulate(() => sim.with_crashes(() => {
+    _ = folder.resume(record.plan) catch _ {}
+  }))
+
+  Disk.restart(Sim.below(9))
+  expect folder.resume(record.plan) == record_of([:stuck, :interrupted])
 }
