@@ -14,6 +14,9 @@ import ./workload { Workload }
 // Returns when there's a verdict, or when the task is canceled, which is a request to stop.
 pub fn run_trials(folder: Folder, edit record: Record) {
   while diagnosis.next_trial(record) is some(trial) {
+    invariant record.keeps(old record)
+    invariant every Folder.save(place, saved) returned _ { place == folder and record.keeps(saved) }
+
     // A test wouldn't be running alone if part of an earlier one were still there.
     is_idle = workload.wait_until_idle(folder.tests_lock())
     if tasks.is_canceled() { return }
@@ -47,6 +50,28 @@ pub fn attempt(folder: Folder, edit record: Record, trial: Trial) {
       and last Workload.run(_, _) returned ended
       and saved.attempts.last()?.outcome == ended
   }
+
+  // Even if the daemon ends with an error, no save drops the trial or gives it another outcome.
+  claim before Folder.save(_, saved) {
+    if Workload.run called {
+      last Workload.run returned ended
+        and saved.running is none
+        and saved.attempts.last()?.outcome == ended
+    } else {
+      saved.running?.trial == trial
+    }
+  }
+
+  // The record gains this attempt, and loses nothing.
+  claim if succeeds {
+    record.keeps(old record)
+      and record.attempts.size == (old record).attempts.size + 1
+      and record.attempts.last()?.trial == trial
+      and last Folder.save(_, saved) returned _
+      and saved == record
+  }
+
+  claim every Folder.save(place, saved) returned _ { place == folder and record.keeps(saved) }
 
   number = record.attempts.size + 1
   var load = Workload.new(trial.tests(record.plan), folder.make_logs(number), folder.tests_lock())

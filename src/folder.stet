@@ -121,6 +121,7 @@ pub fn Folder.resume(self, plan: Plan) -> Record {
       and carries_on(saved, loaded, plan)
   }
 
+  claim Folder.save.calls.size <= 1
   claim if succeeds { last Folder.save(_, saved) returned _ and saved == result }
 
   // Unless the disk fails it, it only refuses to change a plan that has results.

@@ -51,6 +51,16 @@ claim never uses files except [
   exec.start,
 ]
 
+// Each save keeps every attempt that an earlier one had.
+claim before Folder.save(target, now) {
+  every Folder.save(place, earlier) returned _ { place == target and now.keeps(earlier) }
+}
+
+// The first save is made by `resume`, which keeps what it found, once other daemons are locked out.
+claim never uses Folder.save except [Folder.resume, daemon.attempt]
+claim before Folder.resume(target, _) { Folder.occupy(target) returned _ }
+claim before daemon.attempt(target, _, _) { Folder.resume(target) returned _ }
+
 // The verdicts have the other codes.
 const error_exit_code: u8 = 2
 

@@ -47,15 +47,18 @@ pub type Record {
   pub readonly running: Running? = none,
 }
   // What has been recorded is never changed or dropped.
-  claim every method {
-    @plan == old @plan
-      and @attempts.size >= old @attempts.size
-      and every i in 0..old @attempts.size { @attempts[i] == (old @attempts)[i] }
-  }
+  claim every method { @keeps(old self) }
 
 pub Record is Json { is_saved = true }
 
 pub fn Record.new(plan: Plan) -> Record { Record { plan } }
+
+// Whether this record has the plan and all the attempts of an earlier one.
+pub spec fn Record.keeps(self, earlier: Record) -> Bool {
+  @plan == earlier.plan
+    and @attempts.size >= earlier.attempts.size
+    and every i in 0..earlier.attempts.size { @attempts[i] == earlier.attempts[i] }
+}
 
 pub fn Record.has_results(self) -> Bool {
   @attempts.any(attempt => attempt.evidence() is not :nothing)
