@@ -32,15 +32,22 @@ pub fn run_trials(folder: Folder, edit record: Record) {
 
 pub fn attempt(folder: Folder, edit record: Record, trial: Trial) {
   // Whenever a program is started, the latest save has succeeded, and says that this trial is
-  // running. The trial's own tests are the ones that are run.
+  // running.
   claim before exec.start(_, _) {
     last Folder.save(_, saved) returned _
       and saved.running is some(running)
       and running.trial == trial
   }
 
-  claim before Workload.new(tests, _, _) {
-    every test in tests { trial.includes(test.name) }
+  // All of the trial's tests are started, and no others.
+  claim before Workload.start(_, test) {
+    (old record).plan.tests.has(test) and trial.includes(test.name)
+  }
+
+  claim if succeeds {
+    every test in (old record).plan.tests {
+      not trial.includes(test.name) or Workload.start(_, test) returned _
+    }
   }
 
   // Unless the daemon ends with an error, the outcome is saved and nothing is left unfinished.

@@ -58,6 +58,19 @@ test "a sound laptop runs each trial for its full time, and passes" {
   })
 }
 
+test "every test of a large trial is started, and started again when it finishes" {
+  on_laptop(() => {
+    commands: List<Text> = List.filled_by(12, number => "work{number}")
+    write_file("tests", commands.map(command => "{command}: {command}").join("\n"))
+    for command in commands { script(command, Script { steps: [:sleep(25s)] }) }
+    _ = start_command(run_line)
+    wait(10s)
+    expect commands_started() == commands
+    wait(20s)
+    expect commands_started()[commands.size..].sorted() == commands.sorted()
+  })
+}
+
 // Keeps starting the daemon until it has a verdict. The laptop freezes ten seconds into any trial
 // that `is_fatal` picks, and the volunteer then cuts its power.
 fn burn_in_with_freezes(is_fatal: fn(Trial) -> Bool) {

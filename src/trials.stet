@@ -9,6 +9,8 @@ pub Trial is Json
 
 pub fn Trial.includes(self, name: Str) -> Bool {
   claim if self is :alone(only) { result == (name == only) }
+  claim if self is :pair(first, second) { result == (name == first or name == second) }
+  claim if self is :all_together { result }
 
   match self {
     :alone(only) => name == only

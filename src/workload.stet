@@ -24,9 +24,9 @@ const dying_time = 2m
 // Each test's output goes to a file in `logs`. Its processes inherit a shared lock on `lock_file`,
 // so the kernel knows whether any of them is left, even if the daemon that started it is gone.
 pub type Workload {
-  tests: List<Test>,
+  pub readonly tests: List<Test>,
   logs: Path,
-  lock_file: Path,
+  pub readonly lock_file: Path,
   commands: children.Children<Name>,
 }
 
@@ -49,6 +49,18 @@ pub fn wait_until_idle(lock_file: Path) -> Bool {
 pub fn Workload.run(edit self, trial_time: Duration) -> Outcome {
   claim if succeeds and result is :completed(ran_for) { ran_for >= trial_time }
 
+  // Every test is started, and the time only begins after that.
+  claim if succeeds {
+    every test in old @tests { Workload.start(_, test) returned _ }
+  }
+
+  claim before stopwatch.read_clocks() {
+    every test in old @tests { Workload.start(_, test) returned _ }
+  }
+
+  // No other test is started.
+  claim before Workload.start(_, test) { (old @tests).has(test) }
+
   outcome = @keep_running(trial_time)
   @wind_down()
   if outcome is not :completed(_) { return outcome }
@@ -59,7 +71,7 @@ pub fn Workload.run(edit self, trial_time: Duration) -> Outcome {
 }
 
 fn Workload.keep_running(edit self, trial_time: Duration) -> Outcome {
-  @start_idle_tests()
+  @start_all_tests()
 
   // The time only begins once they're all running.
   var watch = Stopwatch.new(stopwatch.read_clocks())
@@ -80,17 +92,40 @@ fn Workload.keep_running(edit self, trial_time: Duration) -> Outcome {
   }
 }
 
+fn Workload.start_all_tests(edit self) {
+  claim every test in @tests { Workload.start(_, test) returned _ and is_watched(test) }
+
+  for test in @tests { watch_command(edit @commands, test.name, @start(test)) }
+}
+
 fn Workload.start_idle_tests(edit self) {
+  claim every test in @tests {
+    children.Children<Name>.has(_, test.name) returned true
+      or (Workload.start(_, test) returned _ and is_watched(test))
+  }
+
   for test in @tests {
-    if @commands.has(test.name) { continue }
-    started = @start(test)
-    if not @commands.add(test.name, started, forever, exec.StopOptions { grace }) {
-      panic("the test was idle")
-    }
+    if not @commands.has(test.name) { watch_command(edit @commands, test.name, @start(test)) }
   }
 }
 
+// If the command couldn't be started, `commands` reports that as its ending.
+fn watch_command(
+  edit commands: children.Children<Name>,
+  name: Name,
+  take started: exec.StartResult,
+) {
+  if not commands.add(name, started, forever, exec.StopOptions { grace }) {
+    panic("the test was idle")
+  }
+}
+
+spec fn is_watched(test: Test) -> Bool { children.Children<Name>.add(_, test.name) returned true }
+
 fn Workload.start(self, test: Test) -> exec.StartResult {
+  claim before exec.start(command, _) { command == exec.any_shell("/bin/sh", test.command) }
+  claim result is :failed(_) or exec.start called
+
   lock = io.lock(@lock_file, shared: true) catch e { return :failed(e.reason) }
   inherited = match Exec.from_file(lock.file, 0) {
     :ok(descriptor) => descriptor

@@ -105,12 +105,13 @@ done
 
 # A hundred tests run at once, and make a report of 5,051 trials.
 folder=many
-seq 100 | sed 's/.*/t&: sleep 60/' > tests
+seq 100 | sed 's/.*/t&: echo &; sleep 60/' > tests
 start 1s
 has_passed_one() { status_is 4 && grep -q 't1 alone  *passed' report; }
 await has_passed_one
 stop
 report_has 'all together +passed'
+[ "$(sort -n many/logs/1/*.log)" = "$(seq 100)" ] || fail "expected each test to have run"
 [ "$(grep -c 'passed$\|to do$' report)" = 5051 ] || fail "expected 5,051 trials"
 
 folder=mistakes
