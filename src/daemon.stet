@@ -13,6 +13,14 @@ import ./workload { Workload }
 
 // Returns when there's a verdict, or when the task is canceled, which is a request to stop.
 pub fn run_trials(folder: Folder, edit record: Record) {
+  // It runs the trial that the diagnosis asks for, and only once no earlier test is left.
+  claim before attempt(_, so_far, trial) {
+    diagnosis.next_trial(so_far) == trial
+      and last workload.wait_until_idle(lock_file) returned true
+      and lock_file == folder.tests_lock()
+      and after attempt(_, _, _) returned _ { workload.wait_until_idle returned true }
+  }
+
   while diagnosis.next_trial(record) is some(trial) {
     invariant record.keeps(old record)
     invariant every Folder.save(place, saved) returned _ { place == folder and record.keeps(saved) }

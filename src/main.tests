@@ -126,6 +126,27 @@ test "a test that finishes early is started again" {
   })
 }
 
+test "an error in a trial's last moment keeps it from completing" {
+  on_laptop(() => {
+    script("draw", Script { steps: [:sleep(59.9s)], code: 1 })
+    _ = start_command(run_line)
+    wait(70s)
+    expect outcomes() == [:test_failed("gpu", :exited(1))]
+  })
+}
+
+test "a trial doesn't complete without a test that couldn't be started, or started again" {
+  on_laptop(() => {
+    if each(false, true) {
+      Exec.register_once("/bin/sh", Script { steps: [:sleep(59.9s)] }, ["draw"])
+    }
+
+    script("draw", Script { runnable: false })
+    process = start_command(run_line)
+    expect process.wait_for_exit(70s) == 2 and outcomes() == [:not_run("gpu", :no_program)]
+  })
+}
+
 test "a mistyped command isn't held against the laptop, and can be mended" {
   on_laptop(() => {
     script("sipn", Script { code: each(126, 127) })
@@ -226,6 +247,19 @@ test "a shutdown that reaches a test before the daemon isn't a failure" {
     wait(31s)
     process.signal(:term)
     expect process.wait_for_exit(1s) == 0 and outcomes() == [:stopped]
+  })
+}
+
+test "an error counts if the shutdown comes more than two seconds after it" {
+  on_laptop(() => {
+    script("spin", Script { steps: [:sleep(30s)], code: 143 })
+    script("churn", Script { steps: [:sleep(24h)], ignores_signals: true })
+    process = start_command(run_line)
+    is_late = each(false, true)
+    wait(if is_late { 32.1s } else { 31.9s })
+    process.signal(:term)
+    expect process.wait_for_exit(20s) == 0
+    expect outcomes() == if is_late { [:test_failed("cpu", :exited(143))] } else { [:stopped] }
   })
 }
 

@@ -32,6 +32,15 @@ pub fn Stopwatch.elapsed(self) -> Duration { @latest.awake - @began.awake }
 pub fn Stopwatch.advance(edit self, now: Reading) -> Outcome? {
   claim @latest == now and @began == old @began
 
+  // Half a minute without a look is a freeze, and nothing else is.
+  claim (result is some(:stalled(_))) == (now.awake - old @latest.awake >= 30s)
+  claim result is none | some(:stalled(_) | :slept)
+
+  // A second that the laptop spent asleep is always a break.
+  claim if result is none {
+    now.since_boot - old @latest.since_boot - (now.awake - old @latest.awake) < 1s
+  }
+
   gap = now.awake - @latest.awake
   asleep = now.since_boot - @latest.since_boot - gap
   @latest = now

@@ -61,27 +61,80 @@ pub fn Workload.run(edit self, trial_time: Duration) -> Outcome {
   // No other test is started.
   claim before Workload.start(_, test) { (old @tests).has(test) }
 
+  // A trial completes only if nothing broke it, and no test is left afterwards.
+  claim if succeeds and result is :completed(_) {
+    was_unbroken() and last wait_until_idle(lock_file) returned true and lock_file == old @lock_file
+  }
+
+  // A break is always the outcome. So is a test's error, unless a request to stop follows it.
+  claim if succeeds {
+    every Stopwatch.advance(_, _) returned seen { seen is none or result == seen }
+  }
+
+  claim if succeeds {
+    (result is :stopped and stop_follows_soon returned true)
+      or every trouble_in(_, _) returned trouble { trouble is none or result == trouble }
+  }
+
+  // Nothing is held against the laptop without a look for a request to stop.
+  claim before Stopwatch.advance(_, _) { last is_stop_requested returned false }
+  claim if succeeds {
+    match result {
+      :test_failed(_, _) => last stop_follows_soon returned false
+      :stuck => last wait_until_idle returned false
+        and after wait_until_idle(_) returned _ { is_stop_requested returned false }
+      :stalled(_) => last Stopwatch.advance returned some(:stalled(_))
+      :interrupted => false
+      :completed(_) | :slept | :stopped | :not_run(_, _) => true
+    }
+  }
+
   outcome = @keep_running(trial_time)
   @wind_down()
   if outcome is not :completed(_) { return outcome }
 
   // A trial hasn't completed until the laptop has come through stopping its tests.
   is_idle = wait_until_idle(@lock_file)
-  if tasks.is_canceled() { :stopped } else if is_idle { outcome } else { :stuck }
+  if is_stop_requested() { :stopped } else if is_idle { outcome } else { :stuck }
+}
+
+fn is_stop_requested() -> Bool { tasks.is_canceled() }
+
+fn stop_follows_soon() -> Bool { tasks.sleep(shutdown_margin) is not :woke }
+
+// Whether the stopwatch has seen no break, and each test that has ended finished well.
+spec fn was_unbroken() -> Bool {
+  (every Stopwatch.advance(_, _) returned interruption { interruption is none })
+    and (every trouble_in(_, _) returned trouble { trouble is none })
 }
 
 fn Workload.keep_running(edit self, trial_time: Duration) -> Outcome {
+  // The time is the stopwatch's, and no test's ending is overlooked.
+  claim if result is :completed(ran_for) {
+    (any Stopwatch.advance(watch, _) returned _ { watch.elapsed() == ran_for })
+      and last children.Children<Name>.next returned none
+      and every children.Children<Name>.next(_) returned event {
+        event is not some(:exited(_, _))
+          or (event is some(:exited(_, ending)) and ending.status is :exited(0) and ending.complete)
+      }
+  }
+
+  // A test that has finished is started again before the daemon waits any longer.
+  claim before children.Children<Name>.wait(_) {
+    after children.Children<Name>.next(_) returned some(_) { Workload.start_idle_tests returned _ }
+  }
+
   @start_all_tests()
 
   // The time only begins once they're all running.
   var watch = Stopwatch.new(stopwatch.read_clocks())
   loop {
     tasks.limit_waits(min(trial_time - watch.elapsed(), stopwatch.tick), () => @commands.wait())
-    if tasks.is_canceled() { return :stopped }
+    if is_stop_requested() { return :stopped }
     if watch.advance(stopwatch.read_clocks()) is some(interruption) { return interruption }
     while @commands.next() is some(event) {
       if event is :exited(name, ending) and trouble_in(name, ending) is some(trouble) {
-        return if tasks.sleep(shutdown_margin) is :woke { trouble } else { :stopped }
+        return if stop_follows_soon() { :stopped } else { trouble }
       }
     }
 
@@ -146,6 +199,11 @@ fn Workload.start(self, test: Test) -> exec.StartResult {
 
 // Says what's wrong with how a command ended, or none if it finished well.
 fn trouble_in(test: Name, ending: exec.RunResult) -> Outcome? {
+  claim (result is none) == (ending.status is :exited(0) and ending.complete)
+  claim (result is some(:test_failed(_, _)))
+    == (ending.status is :killed(_)
+      or (ending.status is :exited(code) and code is not 0 | 126 | 127))
+
   match ending.status {
     // A command that puts its work in the background would otherwise pass without doing any.
     :exited(0) => if ending.complete { none } else { :not_run(test, :left_work_behind) }
@@ -162,9 +220,9 @@ fn trouble_in(test: Name, ending: exec.RunResult) -> Outcome? {
 
 // Programs differ in how they exit at SIGTERM, so that isn't held against them.
 fn Workload.wind_down(edit self) {
-  if tasks.is_canceled() { return }
+  if is_stop_requested() { return }
   for test in @tests { @commands.stop(test.name) }
-  while not @commands.is_empty() and not tasks.is_canceled() {
+  while not @commands.is_empty() and not is_stop_requested() {
     @commands.wait()
     while @commands.next() is not none {}
   }
