@@ -369,6 +369,42 @@ test "a freeze that the laptop comes back from counts, though the trial's time h
   })
 }
 
+test "a freeze while the tests are starting counts too" {
+  on_laptop(() => {
+    // Taking the tests' lock while the record is being saved holds the daemon at its first start.
+    set_disk_fault(:slow(1s))
+    process = start_command(run_line)
+    while not process.stderr().contains("starting") { wait(100ms) }
+    obstacle = io.lock("burn/tests.lock")
+    wait(10s)
+    expect saved().running is not none and commands_started().is_empty()
+
+    main_host().pause(45s)
+    wait(50s)
+    _ = take obstacle
+    wait(80s)
+    expect outcomes() is [:stalled(_)]
+  })
+}
+
+test "a freeze while the tests are stopping counts too, but a test that's slow to go doesn't" {
+  on_laptop(() => {
+    script("churn", Script { steps: [:sleep(24h)], ignores_signals: true })
+    _ = start_command(run_line)
+    wait(10s)
+    slow_process = io.lock("burn/tests.lock", shared: true)
+
+    // At 65s the daemon is waiting for a test to heed SIGTERM, and at 75s for a killed one to go.
+    wait(each(55s, 65s))
+    freezes = each(false, true)
+    if freezes { main_host().pause(45s) }
+    wait(50s)
+    _ = take slow_process
+    wait(10s)
+    expect if freezes { outcomes() is [:stalled(_)] } else { outcomes() is [:completed(_)] }
+  })
+}
+
 test "setting the date doesn't shorten a trial, or interrupt it" {
   on_laptop(() => {
     _ = start_command(run_line)

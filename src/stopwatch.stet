@@ -1,5 +1,6 @@
 // Measures how long a trial has run without a break. The daemon looks at the clocks about once a
 // second, so a long gap between two looks means that the laptop wasn't working.
+import tasks
 import unix
 import ./record { Outcome }
 
@@ -45,4 +46,26 @@ pub fn Stopwatch.advance(edit self, now: Reading) -> Outcome? {
   asleep = now.since_boot - @latest.since_boot - gap
   @latest = now
   if gap >= longest_gap { :stalled(gap) } else if asleep >= shortest_sleep { :slept } else { none }
+}
+
+// Does the work while another task looks at the clock, so the work may wait as long as it needs to.
+// Returns its outcome, and for how long the laptop froze meanwhile, if it did.
+pub fn watch_for_stall<E>(work: fn() -> Outcome fails E) -> (Outcome, Duration?) {
+  claim if succeeds and result.1 is some(gap) { gap >= 30s }
+
+  var longest = 0s
+  outcome = tasks.cancel_when_with(edit longest, work, (edit gap) => measure_gaps(edit gap))
+  (outcome, if longest >= longest_gap { longest } else { none })
+}
+
+// It takes one last look when it's canceled, as the work may have been first to run after a freeze.
+fn measure_gaps(edit longest: Duration) {
+  var latest = Clock.monotonic()
+  loop {
+    wait_end = tasks.sleep(tick)
+    now = Clock.monotonic()
+    longest = max(longest, now - latest)
+    latest = now
+    if wait_end is not :woke { return }
+  }
 }

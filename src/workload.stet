@@ -49,6 +49,24 @@ pub fn wait_until_idle(lock_file: Path) -> Bool {
 pub fn Workload.run(edit self, trial_time: Duration) -> Outcome {
   claim if succeeds and result is :completed(ran_for) { ran_for >= trial_time }
 
+  // The outcome is `see_through`'s, except that a freeze keeps a trial from completing.
+  claim if succeeds {
+    last Workload.see_through returned outcome
+      and (result == outcome
+        or (outcome is :completed(_) and result is :stalled(gap) and gap >= 30s))
+  }
+
+  claim if succeeds and result is :completed(_) {
+    last stopwatch.watch_for_stall returned (_, none)
+  }
+
+  // The stopwatch only covers the trial's time, but a laptop can also freeze as tests start or
+  // stop.
+  (outcome, stall) = stopwatch.watch_for_stall(() => @see_through(trial_time))
+  if outcome is :completed(_) and stall is some(gap) { :stalled(gap) } else { outcome }
+}
+
+fn Workload.see_through(edit self, trial_time: Duration) -> Outcome {
   // Every test is started, and the time only begins after that.
   claim if succeeds {
     every test in old @tests { Workload.start(_, test) returned _ }
