@@ -1,5 +1,7 @@
 // Works out from the record alone what to try next, and what to blame. So a restart at any point
 // carries on where the last daemon left off.
+part proofs/diagnosis
+
 import ./record { Attempt, Record }
 import ./trials { Trial }
 
@@ -24,12 +26,22 @@ pub table Verdict | exit_code: u8 {
 }
 
 pub fn standing(record: Record, trial: Trial) -> Standing {
-  // A trial is only given up on if it, or a part of it, has failed twice.
-  claim if result is :blamed | :skipped {
-    any cause in record.attempts {
-      cause.trial.is_within(trial)
-        and record.attempts.count(attempt => attempt.trial == cause.trial and attempt.is_failure())
-          >= 2
+  // A trial is given up on exactly if it, or a smaller part of it, has failed twice.
+  claim (result is :skipped) == has_part_that_failed_twice(record, trial)
+  claim (result is :blamed) == is_at_fault(record, trial)
+
+  claim if result is :completed {
+    times_failed(record, trial) == 0 and has_completed(record, trial)
+  }
+
+  // One failure is only let go after two more full runs.
+  claim if result is :unsteady {
+    times_failed(record, trial) == 1 and every at, failure in record.attempts {
+      if failure.trial == trial and failure.is_failure() {
+        record.attempts[at + 1..].count(
+          later => is_full_run_of(trial, later, record.plan.trial_time)
+        ) >= 2
+      }
     }
   }
 
@@ -61,10 +73,29 @@ fn has_repeatable_part(record: Record, trial: Trial) -> Bool {
 // Counts the full runs of a trial since its tests last took part in a failure together. Earlier
 // runs don't count, which is what makes a failure's tests run again alone and in pairs.
 fn fresh_clean_runs(record: Record, trial: Trial) -> Size {
+  claim every at, failure in record.attempts {
+    if failure.is_failure() and trial.is_within(failure.trial) {
+      result <= record.attempts[at + 1..].count(
+        later => is_full_run_of(trial, later, record.plan.trial_time)
+      )
+    }
+  }
+
   last_doubt = record.attempts.find_last_where(
     attempt => attempt.is_failure() and trial.is_within(attempt.trial)
   )
   fresh = if last_doubt is some(at) { record.attempts[at + 1..] } else { record.attempts[..] }
+  proof longer_tails_have_more_runs(
+    record.attempts,
+    record.attempts.size - fresh.size,
+    trial,
+    record.plan.trial_time,
+  )
+  proof count_same(
+    fresh,
+    attempt => attempt.trial == trial and ran_in_full(record, attempt),
+    later => is_full_run_of(trial, later, record.plan.trial_time),
+  )
   fresh.count(attempt => attempt.trial == trial and ran_in_full(record, attempt))
 }
 
@@ -77,6 +108,9 @@ fn ran_in_full(record: Record, attempt: Attempt) -> Bool {
 pub fn next_trial(record: Record) -> Trial? {
   claim (result is none)
     == every trial in trials.required(record.plan) { standing(record, trial) is not :waiting }
+  claim if result is some(trial) {
+    trials.required(record.plan).has(trial) and standing(record, trial) is :waiting
+  }
 
   required = trials.required(record.plan)
   if record.has_results() {
@@ -93,6 +127,11 @@ pub fn blamed(record: Record) -> List<Trial> {
     record.attempts.count(attempt => attempt.trial == trial and attempt.is_failure()) >= 2
   }
 
+  // A trial that has failed twice is blamed, unless a smaller part of it has too.
+  claim every trial in trials.required(record.plan) {
+    result.has(trial) == is_at_fault(record, trial)
+  }
+
   trials.required(record.plan).filter(trial => standing(record, trial) is :blamed)
 }
 
@@ -107,6 +146,18 @@ pub fn unexplained(record: Record) -> List<Attempt> {
   }
 
   claim every attempt in result { attempt.is_failure() }
+
+  // A failure is explained exactly if a blamed part of its trial has failed in the same way.
+  claim every attempt in record.attempts {
+    if attempt.is_failure() {
+      result.has(attempt) == not any cause in record.attempts {
+        cause.is_failure()
+          and blamed(record).has(cause.trial)
+          and cause.trial.is_within(attempt.trial)
+          and (cause.outcome is :test_failed(_, _)) == (attempt.outcome is :test_failed(_, _))
+      }
+    }
+  }
 
   culprits = blamed(record)
   causes = record.attempts.filter(attempt => attempt.is_failure() and culprits.has(attempt.trial))
@@ -133,9 +184,47 @@ pub fn verdict(record: Record) -> Verdict {
     }
   }
 
+  // There's a verdict as soon as nothing is running or waiting.
+  claim (result is :unfinished)
+    == (record.running is not none
+      or any trial in trials.required(record.plan) { standing(record, trial) is :waiting })
+
+  // FAILED takes a trial that has failed twice. INCONCLUSIVE takes a failure, and no such trial.
+  claim if result is :failed {
+    any trial in trials.required(record.plan) { times_failed(record, trial) >= 2 }
+  }
+
+  claim if result is :inconclusive {
+    any attempt in record.attempts { attempt.is_failure() }
+  }
+
+  claim if result is :inconclusive and has_only_required_trials(record) {
+    every attempt in record.attempts { times_failed(record, attempt.trial) < 2 }
+  }
+
   if record.running is not none or next_trial(record) is not none { return :unfinished }
   if not record.attempts.any(attempt => attempt.is_failure()) { return :passed }
+  proof repeated_failures_have_a_culprit(record)
   if blamed(record).is_empty() { :inconclusive } else { :failed }
+}
+
+spec fn times_failed(record: Record, trial: Trial) -> Int {
+  record.attempts.count(attempt => attempt.trial == trial and attempt.is_failure())
+}
+
+spec fn has_part_that_failed_twice(record: Record, trial: Trial) -> Bool {
+  any cause in record.attempts {
+    cause.trial != trial and cause.trial.is_within(trial) and times_failed(record, cause.trial) >= 2
+  }
+}
+
+spec fn is_at_fault(record: Record, trial: Trial) -> Bool {
+  times_failed(record, trial) >= 2 and not has_part_that_failed_twice(record, trial)
+}
+
+// The daemon attempts no other trials, so only a record that was edited by hand can have them.
+spec fn has_only_required_trials(record: Record) -> Bool {
+  every attempt in record.attempts { trials.required(record.plan).has(attempt.trial) }
 }
 
 spec fn is_unblemished(record: Record) -> Bool {

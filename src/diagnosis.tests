@@ -68,6 +68,13 @@ test "an interruption that never comes back is unexplained, and the laptop doesn
   expect verdict(record) == :inconclusive and standing(record, :pair("b", "c")) == :unsteady
 }
 
+test "a second failure makes it FAILED, even with a clean run between or of another kind" {
+  second = each(Outcome.interrupted, Outcome.test_failed("a", :exited(1)))
+  record = burn_in("a: x", (_, number) => [Outcome.interrupted, full_run, copy second][number])
+  expect history(record) == "a alone!, a alone, a alone!"
+  expect verdict(record) == :failed and blamed(record) == [:alone("a")]
+}
+
 test "a test that reports errors doesn't explain a freeze" {
   record = burn_in(three_tests, (trial, number) => {
     if number > 0 and trial.includes("a") {

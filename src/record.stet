@@ -35,7 +35,7 @@ pub data Attempt { trial: Trial, started: Moment, outcome: Outcome }
 pub fn Attempt.evidence(self) -> Evidence { evidence_of(@outcome) }
 
 pub fn Attempt.is_failure(self) -> Bool {
-  claim if @outcome is :stopped { not result }
+  claim if @outcome is :stopped | :slept | :not_run(_, _) | :completed(_) { not result }
   claim if @outcome is :interrupted | :stalled(_) | :stuck | :test_failed(_, _) { result }
 
   @evidence() is :error | :interruption

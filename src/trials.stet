@@ -29,6 +29,9 @@ pub fn Trial.is_within(self, other: Trial) -> Bool {
 
   claim if self == other or other is :all_together { result }
   claim if self is :alone(only) and other.includes(only) { result }
+  claim if self is :pair(first, second) and other.includes(first) and other.includes(second) {
+    result
+  }
 
   match self {
     :alone(only) => other.includes(only)
@@ -59,7 +62,12 @@ pub fn required(plan: Plan) -> List<Trial> {
   claim result.size > 0
   claim every test in plan.tests { result.has(:alone(test.name)) }
   claim every first in 0..plan.tests.size { has_pairs(result, plan, first, plan.tests.size) }
-  claim if plan.tests.size > 2 { result.has(:all_together) }
+  claim result.has(:all_together) == (plan.tests.size > 2)
+
+  // A pair is of two different tests, and is only listed one way round.
+  claim every trial in result {
+    if trial is :pair(first, second) { comes_before(plan, first, second) }
+  }
 
   var trials = plan.tests.map(test => Trial.alone(test.name))
   for first, test in plan.tests {
@@ -72,6 +80,13 @@ pub fn required(plan: Plan) -> List<Trial> {
 
   if plan.tests.size > 2 { trials.push(:all_together) }
   trials
+}
+
+pub spec fn comes_before(plan: Plan, first: Name, second: Name) -> Bool {
+  any later in 0..plan.tests.size {
+    plan.tests[later].name == second
+      and any earlier in 0..later { plan.tests[earlier].name == first }
+  }
 }
 
 // Whether `trials` pairs the test at `first` with each later one that comes before `end`.
