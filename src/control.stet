@@ -21,6 +21,8 @@ pub data Status { verdict: Verdict, report: Text }
 pub Reply is Json
 
 pub fn Status.of(record: Record, is_live: Bool) -> Status {
+  claim result.verdict == diagnosis.verdict(record)
+
   Status { verdict: diagnosis.verdict(record), report: report.render(record, is_live) }
 }
 

@@ -25,6 +25,8 @@ pub table Verdict | exit_code: u8 {
   unfinished      | 4
 }
 
+claim every verdict: Verdict { (verdict.exit_code == 0) == (verdict is :passed) }
+
 pub fn standing(record: Record, trial: Trial) -> Standing {
   // A trial is given up on exactly if it, or a smaller part of it, has failed twice.
   claim (result is :skipped) == has_part_that_failed_twice(record, trial)

@@ -96,10 +96,27 @@ test "a freeze is narrowed down to the pair that causes it" {
   })
 }
 
+test "a verdict and its report are the same after a stop, and after a restart" {
+  on_laptop(() => {
+    burn_in_with_freezes(trial => trial.includes("disk"))
+    live = ask_status()
+    expect live.exit_code == 1 and live.stdout.starts_with("FAILED: ")
+    starts = commands_started().size
+    expect ask_to_stop() == stopped
+    power_loss()
+    expect ask_status() == live
+
+    _ = start_command(run_line)
+    wait(10m)
+    expect ask_status() == live and commands_started().size == starts
+  })
+}
+
 test "one power cut leaves the laptop inconclusive" {
   on_laptop(() => {
     burn_in_with_freezes(_ => saved().attempts.size == 2)
     result = ask_status()
+    expect result.stdout.starts_with("INCONCLUSIVE: ")
     expect result.exit_code == 3 and result.stdout.contains("Unexplained:\n  disk alone  attempt 3")
   })
 }
@@ -296,6 +313,7 @@ test "the daemon says what it's running, and stays to give its verdict" {
     process = start_command(run_line)
     wait(70s)
     result = ask_status()
+    expect result.stdout.starts_with("UNFINISHED: ")
     expect result.exit_code == 4 and result.stdout.contains("Running now: cpu alone")
 
     wait(9m)

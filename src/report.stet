@@ -8,6 +8,11 @@ import ./trials
 // `is_live` says whether a daemon is working on this record. If none is, then an attempt that the
 // record calls running was cut off.
 pub fn render(record: Record, is_live: Bool) -> Text {
+  // Each failure has a row in one of the sections.
+  claim every index, attempt in record.attempts {
+    not attempt.is_failure() or is_listed(index, attempt)
+  }
+
   blamed = diagnosis.blamed(record)
   unexplained = diagnosis.unexplained(record)
   verdict = diagnosis.verdict(record)
@@ -46,20 +51,38 @@ fn activity(record: Record, verdict: Verdict, is_live: Bool) -> Text {
   }
 }
 
-// Lists the failed attempts that `belongs` picks. An attempt's number also names its logs.
+// Lists the failed attempts that `belongs` picks.
 fn failures(record: Record, heading: Str, belongs: fn(Attempt) -> Bool) -> Text {
+  claim every index, attempt in record.attempts {
+    not attempt.is_failure() or not belongs(attempt) or is_listed(index, attempt)
+  }
+
   var rows = List<List<Text>>()
   for index, attempt in record.attempts {
-    if not attempt.is_failure() or not belongs(attempt) { continue }
-    rows.push([
-      attempt.trial.title(),
-      "attempt {index + 1}",
-      to_the_second(attempt.started),
-      describe(attempt.outcome),
-    ])
+    invariant every done in 0..index {
+      if record.attempts[done].is_failure() and belongs(record.attempts[done]) {
+        rows.has(failure_row(done, record.attempts[done]))
+      }
+    }
+
+    if attempt.is_failure() and belongs(attempt) { rows.push(failure_row(index, attempt)) }
   }
 
   if rows.is_empty() { "" } else { section(heading, rows) }
+}
+
+spec fn is_listed(index: Size, attempt: Attempt) -> Bool {
+  any section(_, rows) returned _ { rows.has(failure_row(index, attempt)) }
+}
+
+// An attempt's number also names its logs.
+fn failure_row(index: Size, attempt: Attempt) -> List<Text> {
+  [
+    attempt.trial.title(),
+    "attempt {index + 1}",
+    to_the_second(attempt.started),
+    describe(attempt.outcome),
+  ]
 }
 
 fn trial_table(record: Record) -> Text {

@@ -64,3 +64,21 @@ test "each failure is listed once, and nothing else is" (outcomes: [Outcome]) {
     expect text.count("  attempt {index + 1}  ") == if attempt.is_failure() { 1 } else { 0 }
   }
 }
+
+test "a long record's report still lists every failure" {
+  kinds = [Outcome.interrupted, :stuck, :stalled(1m), :test_failed("cpu", :killed(9)), :slept]
+  var record = after([])
+  for index in 0..300 {
+    trial = [trials.Trial.alone("cpu"), :pair("cpu", "gpu"), :all_together][index % 3]
+    record.begin(trial, Moment.epoch())
+
+    // Only interruptions are blamed on cpu, so the errors in its company are unexplained.
+    record.finish(if index % 3 == 0 { :interrupted } else { kinds[index % 5] })
+  }
+
+  expect diagnosis.unexplained(record).size == 40
+  text = render(record, is_live: each(false, true))
+  for index, attempt in record.attempts {
+    expect text.count("  attempt {index + 1}  ") == if attempt.outcome is :slept { 0 } else { 1 }
+  }
+}
