@@ -185,7 +185,10 @@ test "a freeze can't be shed by changing the tests or the time" {
     wait(10s)
     power_loss()
     write_file("fewer", "cpu: spin")
-    result = run_command("run --folder burn {each("--tests fewer --time 1m", "--tests tests")}")
+    write_file("reordered", "disk: churn\ncpu: spin\ngpu: draw")
+    write_file("gentler", "cpu: rest\ndisk: churn\ngpu: draw")
+    change = each("fewer --time 1m", "reordered --time 1m", "gentler --time 1m", "tests")
+    result = run_command("run --folder burn --tests {change}")
     expect result.exit_code == 2 and result.stderr.contains("has results for other tests")
     expect saved().running is not none
   })
@@ -534,5 +537,41 @@ test "a caller who isn't known to be the daemon's user can't stop it" {
     Sockets.peer_credentials.answer_next(:unknown)
     expect ask_to_stop().exit_code == 2
     expect ask_status().stdout.contains("Running now: all together")
+  })
+}
+
+test "the daemon answers its own user and root, and nobody else" {
+  on_laptop(() => {
+    _ = start_command(run_line)
+    wait(10s)
+    user = each(1000, 0, 1001)
+    Sockets.peer_credentials.answer_next(:known(sockets.Credentials { process: 7, user, group: 0 }))
+    Process.user.answer_next(1000)
+    expect (ask_to_stop() == stopped) == (user != 1001)
+    expect (saved().running is none) == (user != 1001)
+  })
+}
+
+test "a trial lasts ten minutes unless --time says otherwise, and a test has ten seconds to stop" {
+  on_laptop(() => {
+    script("churn", Script { steps: [:sleep(24h)], ignores_signals: true })
+    _ = start_command("run --folder burn --tests tests")
+    wait(599s)
+    expect Exec.signals.is_empty()
+    wait(10s)
+    expect outcomes().is_empty() and Exec.signals.count(sent => sent is :term) == 3
+    wait(2s)
+    expect outcomes() == [:completed(10m)]
+  })
+}
+
+test "a record that can't be read isn't taken for a missing one" {
+  on_laptop(() => {
+    _ = start_command(run_line)
+    wait(10s)
+    power_loss()
+    main_host().edit_disk(disk => { disk.denied = ["burn/record.json"] })
+    expect run_command(run_line).exit_code == 2 and commands_started().size == 3
+    expect ask_status() == refusal(`"burn/record.json": access is denied`)
   })
 }

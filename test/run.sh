@@ -103,6 +103,20 @@ for way in socket TERM INT QUIT TSTP everything; do
   if grep -q 'freeze\|Unexplained' report; then fail "$way counted as a failure"; fi
 done
 
+# Under nohup, a hangup isn't a request to stop. Nor can a test read what's typed at the daemon.
+folder=nohup
+echo 'cpu: cat; echo began; sleep 60' > tests
+echo typed > keys
+nohup "$PROGRAM" run --folder "$folder" --tests tests --time 1m < keys >> daemon.log 2>&1 &
+daemon=$!
+await grep -qs began nohup/logs/1/cpu.log
+[ "$(cat nohup/logs/1/cpu.log)" = began ] || fail "a test was given input"
+kill -s HUP "$daemon"
+sleep 1
+status_is 4
+report_has 'Running now: cpu alone'
+stop
+
 # A hundred tests run at once, and make a report of 5,051 trials.
 folder=many
 seq 100 | sed 's/.*/t&: echo &; sleep 60/' > tests
