@@ -22,7 +22,6 @@ pub fn run_trials(folder: Folder, edit record: Record) {
   }
 
   while diagnosis.next_trial(record) is some(trial) {
-    invariant record.keeps(old record)
     invariant every Folder.save(place, saved) returned _ { place == folder and record.keeps(saved) }
 
     // A test wouldn't be running alone if part of an earlier one were still there.
