@@ -15,3 +15,13 @@ test "a sleep is a break, but it isn't a freeze and doesn't hide one" {
   expect watch.advance(reading(2s, asleep: 8h)) == :slept
   expect watch.advance(reading(62s, asleep: 9h)) == :stalled(1m)
 }
+
+test "a freeze is seen even if the work ends before the next regular look" {
+  gap = each(29s, 30s)
+  (_, stall) = watch_for_stall(() => {
+    Clock.monotonic.answer_next(Clock.monotonic() + gap)
+    :completed(1m)
+  })
+
+  expect (stall is not none) == (gap == 30s)
+}
