@@ -36,6 +36,7 @@ RunOptions is cli.Cli { tests as "--tests FILE", time as "--time DURATION" }
 
 // There's no other way to start a test than the one that records it first.
 claim never uses programs except [daemon.attempt]
+claim never uses daemon.attempt except [daemon.run_trials]
 
 // Nothing can replace or remove the record but `Folder.save`. The other two only touch the reserve.
 claim never uses io.save except [Folder.save, Folder.reserve_room]

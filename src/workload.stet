@@ -60,8 +60,7 @@ pub fn Workload.run(edit self, trial_time: Duration) -> Outcome {
     last stopwatch.watch_for_stall returned (_, none)
   }
 
-  // The stopwatch only covers the trial's time, but a laptop can also freeze as tests start or
-  // stop.
+  // The stopwatch only covers the trial's time, and a laptop may freeze as tests start or stop.
   (outcome, stall) = stopwatch.watch_for_stall(() => @see_through(trial_time))
   if outcome is :completed(_) and stall is some(gap) { :stalled(gap) } else { outcome }
 }
@@ -82,6 +81,10 @@ fn Workload.see_through(edit self, trial_time: Duration) -> Outcome {
   // A trial completes only if nothing broke it, and no test is left afterwards.
   claim if succeeds and result is :completed(_) {
     was_unbroken() and last wait_until_idle(lock_file) returned true and lock_file == old @lock_file
+  }
+
+  claim if succeeds and result is :completed(_) {
+    last Workload.keep_running returned timed and timed == result
   }
 
   // A break is always the outcome. So is a test's error, unless a request to stop follows it.
