@@ -9,6 +9,9 @@
   known, such as a flat battery, start again in a new folder.
 - **What is "repeatable"?** The same trial has failed twice. One that has failed once is tried again
   until it fails a second time, or has completed twice more.
+- **What if a request to stop is waiting when the laptop comes back from a stall?** If the daemon
+  sees the request first, the attempt counts as stopped, since a shutdown can cause a stall itself.
+  So a freeze that the volunteer answered with Ctrl-C may go unrecorded. The trial is run again.
 
 ## Rules that must always hold
 

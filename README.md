@@ -48,22 +48,49 @@ give it a run that's shorter than `--time`. Output goes to results/logs/ATTEMPT/
 
 ## What's proved
 
+**Remembering**
 - No test is started unless the latest save succeeded, and says that its trial is running. Unless
   the daemon ends with an error, the trial's outcome is then saved too.
-- On a restart, an unfinished attempt becomes an interruption, and one that was recorded as stopped
-  is never a failure. Noticing the request to stop is only tested.
-- Whatever is blamed has failed twice in a trial of just those tests. So a test is blamed alone only
-  if it failed while running alone. That the right trial does get blamed is only tested.
+- A save writes that very record, to the file that a restart reads, and it reads back the same. The
+  daemon only takes a folder for a new one if that file is missing. That a save outlasts a power
+  cut, and that setting room aside uses a different file, are only tested.
+- A restart keeps every attempt, and adds an unfinished one as an interruption. The one exception is
+  a change of plan before there's any result. After one, a change of plan is refused.
+- While the daemon runs, no save changes or drops an attempt that an earlier save had.
+
+**Running a trial**
+- The daemon tries to start every test of a trial, and no other, before the trial's time begins.
+  That a start which fails ends the trial is only tested.
+- A trial only completes if the stopwatch has reached the full time, it saw no sleep or 30-second
+  stall, and each test that was seen to end meanwhile exited with 0. Reading the clocks, hearing
+  that a test has ended, and seeing a stall while the tests start or stop are only tested.
+- No trial begins until a wait for the earlier tests' lock has succeeded. That their processes hold
+  that lock is only tested.
+- An attempt that was recorded as stopped is never a failure, and a test's error only counts after a
+  wait for a request to stop. Noticing that request, and the wait's length, are only tested.
+
+**The diagnosis**
+- A trial is blamed exactly if it has failed twice, with just its own tests running, and no smaller
+  part of it has. So a test is blamed alone only if it failed while running alone.
 - There's no verdict until each failure's tests have run in full again, alone and in pairs, apart
   from trials that have a repeatable failure in them.
 - A laptop passes exactly when nothing has failed or is unfinished, and the record has a run of the
-  full time for each test, each pair and all together. Timing those runs is only tested.
-- Adding to the record never changes or drops an earlier attempt. Each failure is either counted as
-  unexplained, or involves a trial that's blamed. Printing them is only tested.
+  full time for each test, each pair and all together.
+- FAILED means that some trial failed twice. INCONCLUSIVE means that something failed, and that no
+  trial failed twice. That last part assumes that the record has only the plan's own trials, which
+  are all that the daemon runs.
+- A failure is unexplained exactly if no blamed part of its trial failed in the same way. Each
+  failure gets a row for the report. Choosing its heading, wording and printing it, and getting the
+  verdict to `status` are only tested.
 
 ## What's only tested
 
-The diagnosis is tried on every combination of weak spots that four tests can have. The whole
-daemon runs on a simulated laptop, with power cuts, signals, suspends, stalls, full and failing
-disks, and several callers at once. test/run.sh uses real processes, signals, locks and sockets,
-with a killed daemon standing in for a freeze. It hasn't been tried on a laptop that really froze.
+That a burn-in comes to an end is only tested. The diagnosis is tried on every combination of weak
+spots that four tests can have, and on erratic laptops. The whole daemon runs on a simulated laptop,
+with power cuts, signals, suspends, stalls, full and failing disks, and several callers at once.
+That covers the list of tests, the socket and who may use it, and keeping a second daemon out.
+test/run.sh uses real processes, signals, locks and sockets, with a killed daemon standing in for a
+freeze. It hasn't been tried on a laptop that really froze.
+
+A saved record's form and plan are checked each time that it's read. Nothing detects an edit that
+leaves it well formed.
