@@ -426,6 +426,19 @@ test "a freeze while the tests are stopping counts too, but a test that's slow t
   })
 }
 
+test "a freeze that the daemon has seen isn't forgotten at a later stop" {
+  on_laptop(() => {
+    _ = start_command(run_line)
+    wait(10s)
+    _slow_process = io.lock("burn/tests.lock", shared: true)
+    wait(55s)
+    main_host().pause(45s)
+    wait(55s)
+    expect ask_to_stop() == stopped
+    expect outcomes() is [:stalled(_)]
+  })
+}
+
 test "setting the date doesn't shorten a trial, or interrupt it" {
   on_laptop(() => {
     _ = start_command(run_line)
