@@ -5,7 +5,7 @@ import io
 import system
 import tasks
 import ./plan { Name, Test }
-import ./record { Outcome }
+import ./record { Outcome, evidence_of }
 import ./stopwatch { Stopwatch }
 
 // How long a test has to clean up, between SIGTERM and SIGKILL.
@@ -56,8 +56,10 @@ pub fn Workload.run(edit self, trial_time: Duration) -> Outcome {
         or (outcome is :completed(_) and result is :stalled(gap) and gap >= 30s))
   }
 
-  claim if succeeds and result is :completed(_) {
-    last stopwatch.watch_for_stall returned (_, none)
+  // A freeze that was seen is on the record as one, whatever else happened in the trial.
+  claim if succeeds {
+    last stopwatch.watch_for_stall returned (_, stall)
+      and (stall is none or evidence_of(result) is :interruption)
   }
 
   // The stopwatch only covers the trial's time, and a laptop may freeze as tests start or stop.
