@@ -29,8 +29,9 @@
 - It's also an interruption if the daemon can't run for 30 seconds during a trial, or if a test is
   still there two minutes after it was killed. No trial starts while such a test remains: the daemon
   waits two minutes, and then exits.
-- Those 30 seconds also count while a trial's tests are starting or stopping, unless the trial ends
-  early for another reason.
+- Those 30 seconds also count while a trial's tests are starting or stopping, up to the moment that
+  the daemon sees a request to stop. The freeze is then the attempt's outcome, even if a test had
+  failed too, or the laptop slept or was stopped afterwards.
 - A trial that the laptop slept through, or that was stopped, is neither a success nor a failure.
   It's run again from the start.
 - SIGTERM, SIGINT, SIGHUP, SIGQUIT and Ctrl-Z are all requests to stop, and the daemon exits with 0.

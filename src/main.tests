@@ -439,6 +439,18 @@ test "a freeze that the daemon has seen isn't forgotten at a later stop" {
   })
 }
 
+test "a freeze counts in place of an error, or of a command that can't be run" {
+  on_laptop(() => {
+    script("spin", Script { steps: [:sleep(20s)], code: each(1, 127) })
+    script("churn", Script { steps: [:sleep(24h)], ignores_signals: true })
+    _ = start_command(run_line)
+    wait(25s)
+    main_host().pause(45s)
+    wait(50s)
+    expect outcomes() is [:stalled(_)]
+  })
+}
+
 test "setting the date doesn't shorten a trial, or interrupt it" {
   on_laptop(() => {
     _ = start_command(run_line)

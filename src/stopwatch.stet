@@ -49,23 +49,25 @@ pub fn Stopwatch.advance(edit self, now: Reading) -> Outcome? {
 }
 
 // Does the work while another task looks at the clock, so the work may wait as long as it needs to.
-// Returns its outcome, and for how long the laptop froze meanwhile, if it did.
+// Returns its outcome, and for how long the laptop froze meanwhile, if it did. Canceling the task
+// is a request to stop, and ends the looking, since a shutdown can cause a stall itself.
 pub fn watch_for_stall<E>(work: fn() -> Outcome fails E) -> (Outcome, Duration?) {
   claim if succeeds and result.1 is some(gap) { gap >= 30s }
 
-  var longest = 0s
-  outcome = tasks.cancel_when_with(edit longest, work, (edit gap) => measure_gaps(edit gap))
-  (outcome, if longest >= longest_gap { longest } else { none })
+  var gaps = Gaps { latest_look: Clock.monotonic(), longest: 0s }
+  outcome = tasks.cancel_when_with(edit gaps, work, (edit so_far) => {
+    while tasks.sleep(tick) is :woke { so_far.look() }
+  })
+
+  // The work may have been first to run after a freeze.
+  if not tasks.is_canceled() { gaps.look() }
+  (outcome, if gaps.longest >= longest_gap { gaps.longest } else { none })
 }
 
-// It takes one last look when it's canceled, as the work may have been first to run after a freeze.
-fn measure_gaps(edit longest: Duration) {
-  var latest = Clock.monotonic()
-  loop {
-    wait_end = tasks.sleep(tick)
-    now = Clock.monotonic()
-    longest = max(longest, now - latest)
-    latest = now
-    if wait_end is not :woke { return }
-  }
+type Gaps { latest_look: MonotonicTime, longest: Duration }
+
+fn Gaps.look(edit self) {
+  now = Clock.monotonic()
+  @longest = max(@longest, now - @latest_look)
+  @latest_look = now
 }

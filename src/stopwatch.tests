@@ -25,3 +25,17 @@ test "a freeze is seen even if the work ends before the next regular look" {
 
   expect (stall is not none) == (gap == 30s)
 }
+
+test "a stall after a request to stop isn't a freeze" {
+  began = Clock.monotonic()
+  (_, stall) = tasks.cancel_when(
+    () => watch_for_stall(() => {
+      _ = tasks.sleep(forever)
+      Clock.monotonic.answer_next(began + 1m)
+      :stopped
+    }),
+    () => { _ = tasks.sleep(2.5s) },
+  )
+
+  expect stall is none and Clock.monotonic() == began + 1m
+}

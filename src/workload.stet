@@ -49,11 +49,11 @@ pub fn wait_until_idle(lock_file: Path) -> Bool {
 pub fn Workload.run(edit self, trial_time: Duration) -> Outcome {
   claim if succeeds and result is :completed(ran_for) { ran_for >= trial_time }
 
-  // The outcome is `see_through`'s, except that a freeze keeps a trial from completing.
+  // The outcome is `see_through`'s, unless a freeze was seen.
   claim if succeeds {
     last Workload.see_through returned outcome
-      and (result == outcome
-        or (outcome is :completed(_) and result is :stalled(gap) and gap >= 30s))
+      and last stopwatch.watch_for_stall returned (_, stall)
+      and (result == outcome or (stall is some(gap) and gap >= 30s and result == :stalled(gap)))
   }
 
   // A freeze that was seen is on the record as one, whatever else happened in the trial.
@@ -64,7 +64,7 @@ pub fn Workload.run(edit self, trial_time: Duration) -> Outcome {
 
   // The stopwatch only covers the trial's time, and a laptop may freeze as tests start or stop.
   (outcome, stall) = stopwatch.watch_for_stall(() => @see_through(trial_time))
-  if outcome is :completed(_) and stall is some(gap) { :stalled(gap) } else { outcome }
+  if stall is some(gap) { :stalled(gap) } else { outcome }
 }
 
 fn Workload.see_through(edit self, trial_time: Duration) -> Outcome {
