@@ -366,11 +366,15 @@ test "a stop that couldn't be recorded isn't confirmed" {
   })
 }
 
+fn suspend() {
+  Process.read_clock.answer_next(Process.read_clock(:since_boot) + (8h).micros() * 1000)
+}
+
 test "a trial that the laptop slept through is run again, and the laptop can still pass" {
   on_laptop(() => {
     _ = start_command(run_line)
     wait(30s)
-    Process.read_clock.answer_next(Process.read_clock(:since_boot) + (8h).micros() * 1000)
+    suspend()
     wait(50s)
     expect outcomes() == [:slept] and saved().running?.trial == :all_together
     wait(7m)
@@ -477,6 +481,19 @@ test "a test that can't be killed counts against its trial, and no other runs be
     _ = take hung_process
     wait(1s)
     expect saved().running?.trial == :alone("cpu")
+  })
+}
+
+test "a test that can't be killed counts even if the trial ended early" {
+  on_laptop(() => {
+    has_slept = each(true, false)
+    if not has_slept { script("spin", Script { steps: [:sleep(30s)], code: 1 }) }
+    process = start_command(run_line)
+    wait(10s)
+    _hung_process = io.lock("burn/tests.lock", shared: true)
+    if has_slept { suspend() }
+    expect process.wait_for_exit(10m) == 2 and process.stderr().contains("restart the laptop")
+    expect outcomes() == [:stuck]
   })
 }
 
