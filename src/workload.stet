@@ -89,6 +89,14 @@ fn Workload.see_through(edit self, trial_time: Duration) -> Outcome {
     last Workload.keep_running returned timed and timed == result
   }
 
+  // A trial whose tests weren't seen to go is stuck, unless it was stopped or a command was a
+  // mistake.
+  claim if succeeds {
+    result is :stuck | :stopped | :not_run(_, _)
+      or last is_stop_requested returned true
+      or (last wait_until_idle(lock_file) returned true and lock_file == old @lock_file)
+  }
+
   // A break is always the outcome. So is a test's error, unless a request to stop follows it.
   claim if succeeds {
     every Stopwatch.advance(_, _) returned seen { seen is none or result == seen }
