@@ -29,6 +29,8 @@
 - It's also an interruption if the daemon can't run for 30 seconds during a trial, or if a test is
   still there two minutes after it was killed. No trial starts while such a test remains: the daemon
   waits two minutes, and then exits.
+- Such a test is the attempt's outcome even after a sleep or an error. It doesn't count if the daemon
+  is stopped within the two minutes, or if one of the trial's commands couldn't be run.
 - Those 30 seconds also count while a trial's tests are starting or stopping, up to the moment that
   the daemon sees a request to stop. The freeze is then the attempt's outcome, even if a test had
   failed too, or the laptop slept or was stopped afterwards.

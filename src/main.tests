@@ -507,6 +507,17 @@ test "a stop while the daemon waits for a killed test to go isn't a failure" {
   })
 }
 
+test "a stop during that wait doesn't wipe out an error" {
+  on_laptop(() => {
+    script("spin", Script { steps: [:sleep(30s)], code: 1 })
+    _ = start_command(run_line)
+    wait(10s)
+    _slow_process = io.lock("burn/tests.lock", shared: true)
+    wait(1m)
+    expect ask_to_stop() == stopped and outcomes() == [:test_failed("cpu", :exited(1))]
+  })
+}
+
 fn fill_disk() {
   main_host().edit_disk(disk => { disk.free_bytes = 0 })
 }

@@ -97,12 +97,13 @@ fn Workload.see_through(edit self, trial_time: Duration) -> Outcome {
       or (last wait_until_idle(lock_file) returned true and lock_file == old @lock_file)
   }
 
-  // A break is always the outcome. So is a test's error, unless a request to stop follows it.
-  claim if succeeds {
+  // Unless a test is stuck, a break is the outcome. So is a test's error, unless a request to stop
+  // follows it.
+  claim if succeeds and result is not :stuck {
     every Stopwatch.advance(_, _) returned seen { seen is none or result == seen }
   }
 
-  claim if succeeds {
+  claim if succeeds and result is not :stuck {
     (result is :stopped and stop_follows_soon returned true)
       or every trouble_in(_, _) returned trouble { trouble is none or result == trouble }
   }
@@ -122,11 +123,17 @@ fn Workload.see_through(edit self, trial_time: Duration) -> Outcome {
 
   outcome = @keep_running(trial_time)
   @wind_down()
-  if outcome is not :completed(_) { return outcome }
 
-  // A trial hasn't completed until the laptop has come through stopping its tests.
+  // A mistaken command, such as a sudo that wants a password, may be unkillable on a sound laptop.
+  if outcome is :stopped | :not_run(_, _) { return outcome }
+
+  // A trial isn't over until the laptop has come through stopping its tests.
   is_idle = wait_until_idle(@lock_file)
-  if is_stop_requested() { :stopped } else if is_idle { outcome } else { :stuck }
+  if is_stop_requested() {
+    return if outcome is :completed(_) { :stopped } else { outcome }
+  }
+
+  if is_idle { outcome } else { :stuck }
 }
 
 fn is_stop_requested() -> Bool { tasks.is_canceled() }
