@@ -203,6 +203,22 @@ test "a second daemon is turned away, and doesn't take the first one's trial for
   })
 }
 
+test "a daemon whose folder was moved away doesn't save over the next daemon's failure" {
+  on_laptop(() => {
+    _ = start_command(run_line)
+    wait(10s)
+    io.rename("burn", "earlier")
+
+    write_file("other", "memory: crash")
+    script("crash", Script { code: 1 })
+    _ = start_command("run --folder burn --tests other --time 1m")
+    wait(10s)
+    expect ask_status().exit_code == 1
+    wait(10m)
+    expect ask_status().exit_code == 1
+  })
+}
+
 test "a bad list or time is refused" {
   on_laptop(() => {
     write_file("tests", "cpu: spin\ncpu: spin\n")
