@@ -219,6 +219,45 @@ test "a daemon whose folder was moved away doesn't save over the next daemon's f
   })
 }
 
+type Meddling = move_folder | remove_folder | empty_folder | remove_lock_files
+
+fn meddle(how: Meddling) {
+  match how {
+    :move_folder => io.rename("burn", "earlier")
+    :remove_folder => io.remove_tree("burn")
+    :empty_folder | :remove_lock_files => for name in io.list_names("burn") {
+      if how is :empty_folder or name.ends_with(".lock") { io.remove_tree("burn/{name}") }
+    }
+  }
+}
+
+test "whatever is done to the folder, two daemons never share it, and none is out of reach" {
+  on_laptop(() => {
+    first = start_command(run_line)
+
+    // In the middle of a trial, just before a save, and after the verdict.
+    wait(each(10s, 59.9s, 8m))
+    meddle(each(Meddling.all))
+    second = start_command("run --folder burn --tests tests --time 2m")
+    wait(2s)
+    expect first.exit_code() == 2 or second.exit_code() == 2
+
+    // The record is never the work of a daemon that has lost the folder.
+    is_second_in_charge = second.exit_code() is none
+    for _ in 0..30 {
+      if read_file("burn/record.json") is not none {
+        expect saved().plan.trial_time == if is_second_in_charge { 2m } else { 1m }
+        expect not saved().attempts.any(attempt => attempt.is_failure())
+      }
+
+      wait(30s)
+    }
+
+    _ = ask_to_stop()
+    expect first.wait_for_exit(1s) is not none and second.wait_for_exit(1s) is not none
+  })
+}
+
 test "a bad list or time is refused" {
   on_laptop(() => {
     write_file("tests", "cpu: spin\ncpu: spin\n")
