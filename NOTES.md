@@ -53,3 +53,6 @@
 - A damaged record is refused, and never replaced.
 - One daemon uses a folder at a time, and stays after its verdict until it's stopped. It answers
   only its own user and root.
+- If its folder is moved, removed or emptied, the daemon notices within a second, ends its tests and
+  exits with 2. A moved folder keeps the attempt as unfinished, so stop the daemon first. An emptied
+  one gets its record back if a trial was running.

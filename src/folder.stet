@@ -11,7 +11,9 @@ import ./record { Attempt, Record }
 // Enough for one more attempt in the record, and for the file system's own bookkeeping.
 const reserve_margin_bytes = 64 << 10
 
-pub type Folder { top: Path }
+// `occupied` identifies the folder that this process has locked, since `top` may come to name
+// another.
+pub type Folder { top: Path, occupied: io.Stat? = none }
 
 pub fn Folder.at(top: Path) -> Folder { Folder { top } }
 
@@ -20,19 +22,56 @@ fn Folder.reserve_file(self) -> Path { "{@top}/reserve" }
 pub fn Folder.socket(self) -> Path { "{@top}/control.sock" }
 pub fn Folder.tests_lock(self) -> Path { "{@top}/tests.lock" }
 
-// Makes the folder if it's new, and keeps other daemons out of it. The system releases the lock
-// however this process ends.
-pub fn Folder.occupy(self) -> io.Lock {
+// Makes the folder if it's new, and keeps other daemons out of it. The lock is on the folder
+// itself, so removing a file can't undo it. The system releases it however this process ends.
+pub fn Folder.occupy(edit self) -> io.Lock {
   io.make_private_folders(@top)
-  io.lock("{@top}/daemon.lock", 0s) catch io.Error { reason: :busy, .. } {
+  lock = io.lock("{@top}/", 0s) catch io.Error { reason: :busy, .. } {
     fail error.other("another daemon is using {@top.display()}")
   }
+
+  @occupied = match Disk.stat_file(lock.file) {
+    :ok(identity) => identity
+    :failed(reason) => fail io.error(@top, reason)
+  }
+
+  lock
+}
+
+// Whether the path still leads to the folder that this process locked.
+fn Folder.is_occupied(self) -> Bool {
+  @occupied is some(locked) and io.stat(@top) is some(found) and found.is_same_file(locked)
+}
+
+// Returns true once someone has moved, removed or emptied the folder, or false if the task is
+// canceled first.
+pub fn Folder.wait_until_lost(self) -> Bool {
+  while tasks.sleep(1s) is :woke {
+    // A disk that can't answer is left for the next save to report.
+    is_there = (@is_occupied() and io.exists(@record_file())) catch _ { true }
+    if not is_there { return true }
+  }
+
+  false
+}
+
+pub fn Folder.lost_error(self) -> error.Error {
+  error.other("{@top.display()} was moved, removed or emptied while the daemon was using it")
+}
+
+// Does the work, even in a canceled task, unless the folder is no longer this daemon's. Another one
+// may have a folder of its own at that path by now.
+fn Folder.change(self, work: fn() fails io.Error) {
+  tasks.uncanceled(forever, () => {
+    if not @is_occupied() { fail @lost_error() }
+    work()
+  })
 }
 
 // Makes the folder for the output of one attempt's tests.
 pub fn Folder.make_logs(self, attempt_number: Int) -> Path {
   logs: Path = "{@top}/logs/{attempt_number}"
-  tasks.uncanceled(forever, () => io.make_folders(logs))
+  @change(() => io.make_folders(logs))
   logs
 }
 
@@ -67,7 +106,7 @@ pub fn Folder.save(self, record: Record) {
     path == @record_file() and is_saved_form(contents, record) and durable
   }
 
-  tasks.uncanceled(forever, () => io.save(@record_file(), encode(record)))
+  @change(() => io.save(@record_file(), encode(record)))
 }
 
 fn encode(record: Record) -> Text {
@@ -89,13 +128,13 @@ pub fn Folder.reserve_room(self, record: Record) {
   // Zeros would take no room on a disk that compresses.
   var noise = random.new(0)
   filler = List.filled_by(size, _ => u8(noise.below(256)))
-  tasks.uncanceled(forever, () => io.save(@reserve_file(), filler))
+  @change(() => io.save(@reserve_file(), filler))
 }
 
 pub fn Folder.release_room(self) {
   claim before io.remove(path, _) { path == @reserve_file() }
 
-  tasks.uncanceled(forever, () => io.remove(@reserve_file()))
+  @change(() => io.remove(@reserve_file()))
 }
 
 // Takes up the burn-in where it was left, or begins one. The caller has to occupy the folder.

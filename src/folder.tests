@@ -6,8 +6,9 @@ import ./record { Outcome }
 with Fs, Disk, FileInfo, FileControl = FakeDisk.new()
 
 fn new_folder() -> Folder {
-  io.make_folders("burn")
-  Folder.at("burn")
+  var folder = Folder.at("burn")
+  _ = folder.occupy()
+  folder
 }
 
 fn record_of(outcomes: [Outcome]) -> Record {

@@ -59,8 +59,19 @@ claim before Folder.save(target, now) {
 
 // The first save is made by `resume`, which keeps what it found, once other daemons are locked out.
 claim never uses Folder.save except [Folder.resume, daemon.attempt]
-claim before Folder.resume(target, _) { Folder.occupy(target) returned _ }
+
+claim before Folder.resume(target, _) {
+  any Folder.occupy(place) returned _ { place == target }
+}
+
 claim before daemon.attempt(target, _, _) { Folder.resume(target) returned _ }
+
+// No file is saved or removed without a fresh look that the folder is still this daemon's.
+claim before io.save(_, _, _) inside Folder.save, Folder.reserve_room {
+  Folder.is_occupied returned true
+}
+
+claim before io.remove(_, _) inside Folder.release_room { Folder.is_occupied returned true }
 
 // The verdicts have the other codes.
 const error_exit_code: u8 = 2
@@ -71,7 +82,7 @@ fn read_plan(file: Path, trial_time: TrialTime) -> Plan {
   }
 }
 
-fn run(folder: Folder, options: RunOptions) -> u8 {
+fn run(take folder: Folder, options: RunOptions) -> u8 {
   wanted = read_plan(options.tests.path(), options.time)
   _lock = folder.occupy()
   var record = folder.resume(wanted)
@@ -92,13 +103,21 @@ fn run(folder: Folder, options: RunOptions) -> u8 {
 }
 
 fn work_until_stopped(folder: Folder, edit record: Record, signals: sockets.SignalQueue) {
-  tasks.cancel_when(
+  var is_folder_lost = false
+  tasks.cancel_when_with(
+    edit is_folder_lost,
     () => {
       daemon.run_trials(folder, edit record)
       _ = tasks.sleep(forever)  // The daemon stays, for the volunteer to ask for its verdict.
     },
-    () => { _ = tasks.race(control.wait_for_stop, () => signals.next()) },
+    (edit is_lost) => {
+      is_lost =
+        tasks.race(() => folder.wait_until_lost(), control.wait_for_stop, () => signals.next()).0
+    },
   )
+
+  // Nobody could reach this daemon, and its tests would run beside those of the next.
+  if is_folder_lost { fail folder.lost_error() }
   Shutdown.confirm()
 }
 

@@ -117,6 +117,21 @@ status_is 4
 report_has 'Running now: cpu alone'
 stop
 
+# A daemon keeps others out even without its lock files, but gives up a folder that's been replaced.
+folder=replaced
+echo 'cpu: echo $$ > pid; exec sleep 60' > tests
+rm -f pid
+start 1m
+await test -s pid
+rm replaced/*.lock
+"$PROGRAM" run --folder "$folder" --tests tests 2> report || true
+report_has 'another daemon is using'
+mv replaced earlier
+cp -a earlier replaced
+ends_with 2
+await is_gone "$(cat pid)"
+cmp -s earlier/record.json replaced/record.json || fail "it saved to a folder that wasn't its own"
+
 # A hundred tests run at once, and make a report of 5,051 trials.
 folder=many
 seq 100 | sed 's/.*/t&: echo &; sleep 60/' > tests
