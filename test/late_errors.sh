@@ -20,6 +20,25 @@ check() {
   [ "$news" = "attempt 1, cpu alone: $expected" ] || echo "$command: got '$news'" >> wrong
 }
 
-check crash 3s 'sleep 60 & sleep 2.1; kill -SEGV $$' 'cpu was killed by signal 11'
+# Tries a way of ending at the start of the shortest trial, and in the last second of a longer one.
+try_ending() {
+  count=$((count + 1))
+  check "short$count" 1s "$workers $1" "$2" &
+  check "long$count" 3s "$workers sleep 2.1; $1" "$2" &
+}
+
+# The last of these outlives a signal from its own test, and so is given longer than a second.
+count=0
+for workers in '' 'sleep 60 &' 'setsid sleep 60 &' "trap '' TERM; sleep 6 & kill 0;"; do
+  try_ending 'exit 3' 'cpu exited with code 3'
+  try_ending 'kill -SEGV $$' 'cpu was killed by signal 11'
+  try_ending 'exit 127' "cpu names a program that is missing or can't be run"
+done
+wait
+
+# How a test exits once it's told to isn't held against it. Nor are workers that soon finish.
+check told 1s "trap 'exit 3' TERM; sleep 60 & wait" 'ran its full time' &
+check brief 1s 'sleep 0.2 &' 'ran its full time' &
+wait
 
 [ ! -e wrong ] || { cat wrong; exit 1; }
