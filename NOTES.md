@@ -41,6 +41,8 @@
 - A test's error doesn't count if a request to stop follows within two seconds, since a system
   shutdown may signal the test first. Nor does how a test exits once it has been told to. It has ten
   seconds to do so.
+- If a test has exited as the time runs out, and what it left behind is still going, the trial runs on
+  until the daemon hears how it exited, for two minutes at most.
 - The first error ends its trial, and counts against the whole trial and not the one test.
 - A trial is skipped once a smaller part of it has failed twice.
 - An error only explains other errors, and an interruption only other interruptions.

@@ -152,6 +152,17 @@ test "an error in a trial's last moment keeps it from completing" {
   })
 }
 
+test "a trial runs on until a test's exit is heard, for two minutes at most" {
+  on_laptop(() => {
+    write_file("tests", "cpu: spin")
+    looks = each(5, 120)
+    for _ in 0..looks { Machine.process.answer_next(:failed(:missing)) }
+    _ = start_command(run_line)
+    wait(4m)
+    expect outcomes() == [:completed(1m + 1s * looks)]
+  })
+}
+
 test "a trial doesn't complete without a test that couldn't be started, or started again" {
   on_laptop(() => {
     if each(false, true) {

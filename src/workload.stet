@@ -4,6 +4,7 @@ import exec
 import io
 import system
 import tasks
+import unix
 import ./plan { Name, Test }
 import ./record { Outcome, evidence_of }
 import ./stopwatch { Stopwatch }
@@ -167,7 +168,9 @@ fn Workload.keep_running(edit self, trial_time: Duration) -> Outcome {
   // The time only begins once they're all running.
   var watch = Stopwatch.new(stopwatch.read_clocks())
   loop {
-    tasks.limit_waits(min(trial_time - watch.elapsed(), stopwatch.tick), () => @commands.wait())
+    time_left = trial_time - watch.elapsed()
+    pause = if time_left > 0s { min(time_left, stopwatch.tick) } else { stopwatch.tick }
+    tasks.limit_waits(pause, () => @commands.wait())
     if is_stop_requested() { return :stopped }
     if watch.advance(stopwatch.read_clocks()) is some(interruption) { return interruption }
     while @commands.next() is some(event) {
@@ -176,12 +179,27 @@ fn Workload.keep_running(edit self, trial_time: Duration) -> Outcome {
       }
     }
 
-    if watch.elapsed() >= trial_time { return :completed(watch.elapsed()) }
+    // If a test has just exited, the trial runs on until it's known how. Other tests may keep
+    // exiting meanwhile, so that has a limit.
+    overtime = watch.elapsed() - trial_time
+    if overtime >= 0s and (overtime >= dying_time or not @has_unheard_exit()) {
+      return :completed(watch.elapsed())
+    }
 
     // A test that has finished well goes round again, so that the overlap lasts.
     @start_idle_tests()
   }
 }
+
+// `commands` only reports a test's exit once all that it left behind has gone too, and never says
+// how it exited if it's stopped before that.
+fn Workload.has_unheard_exit(self) -> Bool {
+  @tests.any(test => {
+    @commands.child(test.name) is some(child) and is_gone(Exec.pid(child))
+  })
+}
+
+fn is_gone(pid: Int) -> Bool { pid <= 0 or Machine.process(pid) is :failed(:missing) }
 
 fn Workload.start_all_tests(edit self) {
   claim every test in @tests { Workload.start(_, test) returned _ and is_watched(test) }
