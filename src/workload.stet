@@ -38,6 +38,9 @@ pub fn Workload.new(tests: [Test], logs: Path, lock_file: Path) -> Workload {
 
 // Waits until no process of any test is left. Returns false if one stays, or the task is canceled.
 pub fn wait_until_idle(lock_file: Path) -> Bool {
+  claim if succeeds and result { io.lock returned _ }
+  claim before io.lock(path, _, shared) { path == lock_file and not shared }
+
   _probe = io.lock(lock_file, dying_time) catch io.Error { reason: :busy | :canceled, .. } {
     return false
   }
