@@ -9,9 +9,28 @@
   known, such as a flat battery, start again in a new folder.
 - **What is "repeatable"?** The same trial has failed twice. One that has failed once is tried again
   until it fails a second time, or has completed twice more.
-- **What if a request to stop is waiting when the laptop comes back from a stall?** If the daemon
-  sees the request first, the attempt counts as stopped, since a shutdown can cause a stall itself.
-  So a freeze that the volunteer answered with Ctrl-C may go unrecorded. The trial is run again.
+- **What if a request to stop is waiting when the laptop comes back from a stall?** Whichever the
+  daemon sees first decides. That has been the stall in every try with a paused daemon, so it counts
+  as a freeze. But nothing fixes that order, and if the request wins, the trial is just run again.
+- **How long before the daemon may a shutdown reach a test?** We allow two seconds. If a desktop
+  closes a graphics test earlier, its error counts, and the laptop can't pass. A longer wait
+  would drop more real errors. `burnin stop` avoids it.
+- **Should an error count when a test is told to stop?** We say no, since tools differ in how they
+  exit at SIGTERM. So a laptop passes if a tool only reports its errors then. We could count any
+  exit but 0 or SIGTERM's own, which would fail sound laptops with some tools.
+- **Does a test have to be doing anything?** We only ask that it hasn't exited with an error. So a
+  laptop passes with a test that's paused or deadlocked, or a pipeline whose first program is
+  missing. We could ask for some CPU time, which a test that mostly waits wouldn't use.
+- **Which errors are the volunteer's, and not the laptop's?** We go by the exit code. So a stray
+  quote or a wrong option makes the laptop FAILED, while 126 or 127 is never held against it, even
+  from a command that worked earlier. We could check each line's syntax first, and count those codes
+  once a test has completed a trial.
+- **Should a folder be tied to its laptop?** It isn't. A passed folder that's taken to another
+  laptop says PASSED at once. And two daemons with different folders on one laptop don't know of
+  each other, so a test that's blamed "alone" may have had company. We could save the laptop's
+  serial number, which usually takes root, and have one lock for the whole machine.
+- **Should a record that was edited by hand be refused?** It isn't, if it's still well formed, so
+  deleting a freeze from it lets the laptop pass. A checksum would catch accidents, but not cheats.
 
 ## Rules that must always hold
 
@@ -29,8 +48,8 @@
 - It's also an interruption if the daemon can't run for 30 seconds during a trial, or if a test is
   still there two minutes after it was killed. No trial starts while such a test remains: the daemon
   waits two minutes, and then exits.
-- Such a test is the attempt's outcome even after a sleep or an error. It doesn't count if the daemon
-  is stopped within the two minutes, or if one of the trial's commands couldn't be run.
+- Such a test is the attempt's outcome even after a sleep or an error. It doesn't count if the
+  daemon is stopped within the two minutes, or if one of the trial's commands couldn't be run.
 - Those 30 seconds also count while a trial's tests are starting or stopping, up to the moment that
   the daemon sees a request to stop. The freeze is then the attempt's outcome, even if a test had
   failed too, or the laptop slept or was stopped afterwards.
@@ -41,8 +60,8 @@
 - A test's error doesn't count if a request to stop follows within two seconds, since a system
   shutdown may signal the test first. Nor does how a test exits once it has been told to. It has ten
   seconds to do so.
-- If a test has exited as the time runs out, and what it left behind is still going, the trial runs on
-  until the daemon hears how it exited, for two minutes at most.
+- If a test has exited as the time runs out, and what it left behind is still going, the trial runs
+  on until the daemon hears how it exited, for two minutes at most.
 - The first error ends its trial, and counts against the whole trial and not the one test.
 - A trial is skipped once a smaller part of it has failed twice.
 - An error only explains other errors, and an interruption only other interruptions.
@@ -50,8 +69,8 @@
   in the background isn't held against the laptop. The daemon says so, and exits with 2.
 - Once a folder has a result, its tests, their order and `--time` can't change. `--time` is ten
   minutes by default, and at least a second.
-- A test's name has only ASCII letters, digits, `-` and `_`. Its command runs in the daemon's working
-  folder, with no input. Its log isn't trimmed, and a freeze may lose the end of it.
+- A test's name has only ASCII letters, digits, `-` and `_`. Its command runs in the daemon's
+  working folder, with no input. Its log isn't trimmed, and a freeze may lose the end of it.
 - A damaged record is refused, and never replaced.
 - One daemon uses a folder at a time, and stays after its verdict until it's stopped. It answers
   only its own user and root.

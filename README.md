@@ -24,7 +24,7 @@ on it whenever you like:
 
 After a freeze or a stop, give the same `run` command again, or have the laptop give it at boot.
 **The folder has to be on a disk that outlasts a restart,** which a live USB system's home usually
-isn't, and each laptop needs a folder of its own.
+isn't. Give each laptop one folder of its own, and stop the daemon before you move or clear it.
 
 A *trial* runs some of the tests side by side for `--time`. The first has all of them, and then each
 runs alone and in each pair. When a trial fails, its tests are tried alone and in pairs again, and
@@ -43,6 +43,9 @@ A test fails by exiting with an error. One that exits with 0 is started again un
 and whatever is still running then gets SIGTERM. So if a tool only reports errors as it finishes,
 give it a run that's shorter than `--time`. Output goes to results/logs/ATTEMPT/NAME.log.
 
+Try each line by hand first. A wrong option counts against the laptop, only a pipeline's last
+command can fail it, and a test that hangs counts as running, as long as it can be killed.
+
 `status` and `stop` use the Unix socket results/control.sock. Another program can send it the line
 `status` or `stop`, and gets one line of JSON.
 
@@ -56,16 +59,21 @@ give it a run that's shorter than `--time`. Output goes to results/logs/ATTEMPT/
   cut, and that setting room aside uses a different file, are only tested.
 - A restart keeps every attempt, and adds an unfinished one as an interruption. The one exception is
   a change of plan before there's any result. After one, a change of plan is refused.
-- While the daemon runs, no save changes or drops an attempt that an earlier save had.
+- While the daemon runs, none of its saves changes or drops an attempt that an earlier one had.
+- Each save follows a check that the folder is still the one that this daemon locked. That the check
+  notices a folder that was moved or replaced is only tested.
 
 **Running a trial**
 - The daemon tries to start every test of a trial, and no other, before the trial's time begins.
   That a start which fails ends the trial is only tested.
 - A trial only completes if the stopwatch has reached the full time, it saw no sleep or 30-second
-  stall, and each test that was seen to end meanwhile exited with 0. Reading the clocks, hearing
-  that a test has ended, and seeing a stall while the tests start or stop are only tested.
-- No trial begins until a wait for the earlier tests' lock has succeeded. That their processes hold
-  that lock is only tested.
+  stall, and each test that was seen to end meanwhile exited with 0. Reading the clocks, and hearing
+  that a test has ended, even in the last second, are only tested.
+- A stall that was seen makes the attempt an interruption, whatever else happened in it. Seeing one
+  while the tests start or stop, and no longer looking after a request to stop, are only tested.
+- No trial begins until the earlier tests have let go of their lock. If a trial's own tests don't,
+  it's an interruption, unless it was stopped or a command couldn't be run. That a test's processes
+  hold that lock is only tested.
 - An attempt that was recorded as stopped is never a failure, and a test's error only counts after a
   wait for a request to stop. Noticing that request, and the wait's length, are only tested.
 
@@ -88,9 +96,9 @@ give it a run that's shorter than `--time`. Output goes to results/logs/ATTEMPT/
 That a burn-in comes to an end is only tested. The diagnosis is tried on every combination of weak
 spots that four tests can have, and on erratic laptops. The whole daemon runs on a simulated laptop,
 with power cuts, signals, suspends, stalls, full and failing disks, and several callers at once.
-That covers the list of tests, the socket and who may use it, and keeping a second daemon out.
-test/run.sh uses real processes, signals, locks and sockets, with a killed daemon standing in for a
-freeze. It hasn't been tried on a laptop that really froze.
+That covers the list of tests, the socket and who may use it, and keeping a second daemon out. The
+scripts in test/ use real processes, signals, locks and sockets, with a killed daemon standing in
+for a freeze. It hasn't been tried on a laptop that really froze.
 
 A saved record's form and plan are checked each time that it's read. Nothing detects an edit that
 leaves it well formed.
