@@ -2,35 +2,7 @@
 
 ## Open questions about the spec
 
-- **Which tests and pairings are "required"?** We take it to be all of them: each test alone, each
-  pair, and all the tests together. Four tests make 11 trials.
-- **Can a laptop pass after an interruption that never came back?** We say no. Its verdict is
-  "inconclusive", since a laptop that froze once may freeze on its next owner. If the cause is
-  known, such as a flat battery, start again in a new folder.
-- **What is "repeatable"?** The same trial has failed twice. One that has failed once is tried again
-  until it fails a second time, or has completed twice more.
-- **What if a request to stop is waiting when the laptop comes back from a stall?** Whichever the
-  daemon sees first decides. That has been the stall in every try with a paused daemon, so it counts
-  as a freeze. But nothing fixes that order, and if the request wins, the trial is just run again.
-- **How long before the daemon may a shutdown reach a test?** We allow two seconds. If a desktop
-  closes a graphics test earlier, its error counts, and the laptop can't pass. A longer wait
-  would drop more real errors. `burnin stop` avoids it.
-- **Should an error count when a test is told to stop?** We say no, since tools differ in how they
-  exit at SIGTERM. So a laptop passes if a tool only reports its errors then. We could count any
-  exit but 0 or SIGTERM's own, which would fail sound laptops with some tools.
-- **Does a test have to be doing anything?** We only ask that it hasn't exited with an error. So a
-  laptop passes with a test that's paused or deadlocked, or a pipeline whose first program is
-  missing. We could ask for some CPU time, which a test that mostly waits wouldn't use.
-- **Which errors are the volunteer's, and not the laptop's?** We go by the exit code. So a stray
-  quote or a wrong option makes the laptop FAILED, while 126 or 127 is never held against it, even
-  from a command that worked earlier. We could check each line's syntax first, and count those codes
-  once a test has completed a trial.
-- **Should a folder be tied to its laptop?** It isn't. A passed folder that's taken to another
-  laptop says PASSED at once. And two daemons with different folders on one laptop don't know of
-  each other, so a test that's blamed "alone" may have had company. We could save the laptop's
-  serial number, which usually takes root, and have one lock for the whole machine.
-- **Should a record that was edited by hand be refused?** It isn't, if it's still well formed, so
-  deleting a freeze from it lets the laptop pass. A checksum would catch accidents, but not cheats.
+None.
 
 ## Rules that must always hold
 
@@ -44,6 +16,10 @@
 
 ## Other rules
 
+- The required trials are each test alone, each pair, and all the tests together.
+- A failure is repeatable once the same trial has failed twice. A trial that has failed once is
+  tried again until it fails a second time, or has completed twice more.
+- A laptop can't pass after a failure or an interruption, even one that never came back.
 - Any unfinished attempt is a possible freeze, even if only the daemon was killed.
 - It's also an interruption if the daemon can't run for 30 seconds during a trial, or if a test is
   still there two minutes after it was killed. No trial starts while such a test remains: the daemon
@@ -53,6 +29,7 @@
 - Those 30 seconds also count while a trial's tests are starting or stopping, up to the moment that
   the daemon sees a request to stop. The freeze is then the attempt's outcome, even if a test had
   failed too, or the laptop slept or was stopped afterwards.
+- If a request to stop is waiting when a stall ends, whichever the daemon sees first decides.
 - A trial that the laptop slept through, or that was stopped, is neither a success nor a failure.
   It's run again from the start.
 - SIGTERM, SIGINT, SIGHUP, SIGQUIT and Ctrl-Z are all requests to stop, and the daemon exits with 0.
@@ -62,6 +39,9 @@
   seconds to do so.
 - If a test has exited as the time runs out, and what it left behind is still going, the trial runs
   on until the daemon hears how it exited, for two minutes at most.
+- A test that hasn't exited counts as running, whether or not it's doing anything.
+- The exit code alone says whose error it is. A wrong option counts against the laptop, and 126 or
+  127 never does, even from a command that worked earlier.
 - The first error ends its trial, and counts against the whole trial and not the one test.
 - A trial is skipped once a smaller part of it has failed twice.
 - An error only explains other errors, and an interruption only other interruptions.
@@ -71,7 +51,8 @@
   minutes by default, and at least a second.
 - A test's name has only ASCII letters, digits, `-` and `_`. Its command runs in the daemon's
   working folder, with no input. Its log isn't trimmed, and a freeze may lose the end of it.
-- A damaged record is refused, and never replaced.
+- A damaged record is refused, and never replaced. One that was edited is accepted if it's still
+  well formed.
 - One daemon uses a folder at a time, and stays after its verdict until it's stopped. It answers
   only its own user and root.
 - If its folder is moved, removed or emptied, the daemon notices within a second, ends its tests and

@@ -40,14 +40,32 @@ whether or not the daemon is running. It exits with the verdict:
 | 2 | | The command itself couldn't be carried out |
 
 A test fails by exiting with an error. One that exits with 0 is started again until the time is up,
-and whatever is still running then gets SIGTERM. So if a tool only reports errors as it finishes,
-give it a run that's shorter than `--time`. Output goes to results/logs/ATTEMPT/NAME.log.
-
-Try each line by hand first. A wrong option counts against the laptop, only a pipeline's last
-command can fail it, and a test that hangs counts as running, as long as it can be killed.
+and whatever is still running then gets SIGTERM. Output goes to results/logs/ATTEMPT/NAME.log.
 
 `status` and `stop` use the Unix socket results/control.sock. Another program can send it the line
 `status` or `stop`, and gets one line of JSON.
+
+## Limits
+
+- **Every trial is required.** Four tests make 11 trials, and each takes `--time`.
+- **One failure rules out a pass.** A trial that has failed once is tried until it fails again, or
+  has completed twice more, which is INCONCLUSIVE. If you know the cause, such as a flat battery,
+  start again in a new folder.
+- **Try each line by hand first.** A wrong option counts against the laptop. Exit codes 126 and 127
+  never do, even from a command that worked earlier. The daemon takes them to mean that the program
+  is missing or can't be run, and exits with 2.
+- **Only a pipeline's last command can fail it.**
+- **How a test exits at SIGTERM doesn't count.** So if a tool only reports errors as it finishes,
+  give it a run that's shorter than `--time`.
+- **An idle test passes.** One that's paused or deadlocked counts as running, as long as it can be
+  killed.
+- **Use `burnin stop` before you shut down.** If a shutdown ends a test more than two seconds before
+  it reaches the daemon, as a desktop may with a graphics test, that's the test's error.
+- **A stop during a freeze can go either way.** If the laptop stalls for 30 seconds, and a request
+  to stop is waiting when it comes back, whichever the daemon sees first decides. That's usually the
+  freeze. Otherwise the trial is just run again.
+- **Don't edit record.json.** An edit that leaves it well formed isn't detected, so deleting a
+  freeze from it lets the laptop pass.
 
 ## What's proved
 
@@ -100,5 +118,4 @@ That covers the list of tests, the socket and who may use it, and keeping a seco
 scripts in test/ use real processes, signals, locks and sockets, with a killed daemon standing in
 for a freeze. It hasn't been tried on a laptop that really froze.
 
-A saved record's form and plan are checked each time that it's read. Nothing detects an edit that
-leaves it well formed.
+A saved record's form and plan are checked each time that it's read.
