@@ -694,3 +694,41 @@ test "a record that can't be read isn't taken for a missing one" {
     expect ask_status() == refusal(`"burn/record.json": access is denied`)
   })
 }
+
+const firmware_files = ["sys_vendor", "product_name", "product_serial"]
+
+// Takes the folder to a laptop with this maker, model and serial number. It can't read those that
+// are none.
+fn move_to(laptop: [Str?]) {
+  power_loss()
+  main_host().edit_disk(disk => {
+    disk.denied = []
+    for index, name in firmware_files {
+      path = "/sys/class/dmi/id/{name}"
+      disk.write_file(path, "{laptop[index] else "secret"}\n")
+      if laptop[index] is none { disk.denied.push(path) }
+    }
+  })
+}
+
+const first_laptop: [Str?; 3] = ["LENOVO", "20L5", "PF111"]
+const second_laptop: [Str?; 3] = ["LENOVO", "20L5", "PF222"]
+const foreign_notice = "This folder belongs to another laptop.\n"
+
+test "a pass on one laptop isn't a pass on the next" {
+  on_laptop(() => {
+    move_to(first_laptop)
+    _ = start_command(run_line)
+    wait(8m)
+    passed = ask_status()
+    expect passed.exit_code == 0
+
+    move_to(second_laptop)
+    expect ask_status() == CommandResult { exit_code: 2, stdout: foreign_notice + passed.stdout }
+    expect run_command(run_line) == refusal("burn belongs to another laptop")
+    expect passed.stdout.lines().has("Laptop: LENOVO 20L5, serial PF111")
+
+    move_to(["LENOVO", "20L5", none])
+    expect ask_status() == passed
+  })
+}
