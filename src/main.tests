@@ -732,3 +732,45 @@ test "a pass on one laptop isn't a pass on the next" {
     expect ask_status() == passed
   })
 }
+
+// Every name in the folder, with its contents if it's a file.
+fn folder_contents() -> List<(Text, List<u8>?)> {
+  io.list_names("burn").map(name => (copy name, scenarios.read_file_bytes("burn/{name}")))
+}
+
+// How a maker, a model or a serial number compares between two laptops.
+table Likeness | at_first: Str? | later: Str? {
+  same         | "A"            | "A"
+  different    | "A"            | "B"
+  only_earlier | "A"            | none
+  only_later   | none           | "B"
+}
+
+test "a folder is refused and left as it is exactly where the laptop is seen to differ" {
+  on_laptop(() => {
+    details = [each(Likeness.all), each(Likeness.all), each(Likeness.all)]
+    brief_run = "run --folder burn --tests tests --time 2s"
+    write_file("tests", "cpu: spin")
+    move_to(details.map(detail => detail.at_first))
+    _ = start_command(brief_run)
+
+    // The folder leaves in the middle of its first attempt, or with a pass.
+    wait(each(1s, 3s))
+    power_loss()
+    at_home = ask_status()
+    before = folder_contents()
+
+    move_to(details.map(detail => detail.later))
+    away = ask_status()
+    process = start_command(brief_run)
+    wait(10s)
+    if details.has(:different) {
+      expect away == CommandResult { exit_code: 2, stdout: foreign_notice + at_home.stdout }
+      expect process.exit_code() == 2 and commands_started().size == 1
+      expect folder_contents() == before
+    } else {
+      expect away == at_home and process.exit_code() is none
+      expect ask_status().exit_code == if at_home.exit_code == 0 { 0 } else { 3 }
+    }
+  })
+}
