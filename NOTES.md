@@ -13,6 +13,8 @@ None.
 5. A laptop passes only after every test and pairing has completed its full time without
    interruption.
 6. A failure that has been recorded is never lost, and always shows in the report.
+7. A folder's results are never added to, or given as a pass, on a laptop that's seen to be a
+   different one.
 
 ## Other rules
 
@@ -51,6 +53,8 @@ None.
   minutes by default, and at least a second.
 - A test's name has only ASCII letters, digits, `-` and `_`. Its command runs in the daemon's
   working folder, with no input. Its log isn't trimmed, and a freeze may lose the end of it.
+- A folder's maker, model and serial number never change, even with a new plan, or if more of them
+  can be read later. Spaces around them are dropped, and a blank one is unknown.
 - A damaged record is refused, and never replaced. One that was edited is accepted if it's still
   well formed.
 - One daemon uses a folder at a time, and stays after its verdict until it's stopped. It answers

@@ -26,6 +26,10 @@ After a freeze or a stop, give the same `run` command again, or have the laptop 
 **The folder has to be on a disk that outlasts a restart,** which a live USB system's home usually
 isn't. Give each laptop one folder of its own, and stop the daemon before you move or clear it.
 
+A new folder remembers the laptop's maker, model and serial number, and the report shows them. On a
+laptop where any of them differs, `run` exits with 2 and leaves the folder as it is. `status` prints
+the report under `This folder belongs to another laptop.`, and exits with 2.
+
 A *trial* runs some of the tests side by side for `--time`. The first has all of them, and then each
 runs alone and in each pair. When a trial fails, its tests are tried alone and in pairs again, and
 then so is the trial. `status` lists the repeatable failures, the unexplained ones and each trial,
@@ -37,7 +41,7 @@ whether or not the daemon is running. It exits with the verdict:
 | 1 | FAILED | Some trial failed twice |
 | 3 | INCONCLUSIVE | Something went wrong, but it didn't happen again |
 | 4 | UNFINISHED | There are trials still to run |
-| 2 | | The command itself couldn't be carried out |
+| 2 | | The command couldn't be carried out, or the folder is another laptop's |
 
 A test fails by exiting with an error. One that exits with 0 is started again until the time is up,
 and whatever is still running then gets SIGTERM. Output goes to results/logs/ATTEMPT/NAME.log.
@@ -47,6 +51,11 @@ and whatever is still running then gets SIGTERM. Output goes to results/logs/ATT
 
 ## Limits
 
+- **Two laptops can't always be told apart.** A detail only counts if the folder has it and it can
+  be read now, from /sys/class/dmi/id. Usually only root can read the serial number, so give both
+  `run` and `status` as root, or two laptops of one model look the same. So do two whose firmware
+  has a blank serial number, or the same filler, such as `Default string`. A folder that has none of
+  the three opens on any laptop, as one from an earlier version does.
 - **Every trial is required.** Four tests make 11 trials, and each takes `--time`.
 - **One failure rules out a pass.** A trial that has failed once is tried until it fails again, or
   has completed twice more, which is INCONCLUSIVE. If you know the cause, such as a flat battery,
@@ -80,6 +89,9 @@ and whatever is still running then gets SIGTERM. Output goes to results/logs/ATT
 - While the daemon runs, none of its saves changes or drops an attempt that an earlier one had.
 - Each save follows a check that the folder is still the one that this daemon locked. That the check
   notices a folder that was moved or replaced is only tested.
+- A folder keeps the laptop that it began with. If a detail that it has is read as different, `run`
+  saves nothing and starts no test, and `status` exits with 2. Reading the firmware, and leaving the
+  folder's other files alone, are only tested.
 
 **Running a trial**
 - The daemon tries to start every test of a trial, and no other, before the trial's time begins.

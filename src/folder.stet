@@ -5,6 +5,7 @@ import json
 import random
 import system
 import tasks
+import ./laptop { Laptop }
 import ./plan { Plan }
 import ./record { Attempt, Record }
 
@@ -138,8 +139,20 @@ pub fn Folder.release_room(self) {
 }
 
 // Takes up the burn-in where it was left, or begins one. The caller has to occupy the folder.
-pub fn Folder.resume(self, plan: Plan) -> Record {
+pub fn Folder.resume(self, plan: Plan, laptop: Laptop) -> Record {
   claim if succeeds { result.running is none and result.plan == plan }
+
+  // A new folder remembers this laptop, and any other keeps the one that it has.
+  claim if succeeds {
+    last Folder.load returned loaded and result.laptop == (loaded?.laptop else laptop)
+  }
+
+  // Another laptop's folder is refused, and left as it is.
+  claim every Folder.load(_) returned loaded {
+    if loaded is some(found) and found.laptop.differs_from(laptop) {
+      fails and Folder.save never called and Folder.release_room never called
+    }
+  }
 
   // An attempt that was left unfinished is kept as an interruption.
   claim if succeeds {
@@ -163,15 +176,20 @@ pub fn Folder.resume(self, plan: Plan) -> Record {
   claim Folder.save.calls.size <= 1
   claim if succeeds { last Folder.save(_, saved) returned _ and saved == result }
 
-  // Unless the disk fails it, it only refuses to change a plan that has results.
+  // Unless the disk fails it, it only refuses another laptop, or to change a plan that has results.
   claim if fails {
     Folder.load failed _
       or Folder.release_room failed _
       or Folder.save failed _
+      or (last Folder.load returned some(found) and found.laptop.differs_from(laptop))
       or (last Folder.load returned some(found) and found.plan != plan and has_evidence(found))
   }
 
-  var record = @load() else Record.new(plan)
+  var record = @load() else Record.new(plan, laptop)
+  if record.laptop.differs_from(laptop) {
+    fail error.other("{@top.display()} belongs to another laptop")
+  }
+
   if record.running is some(running) {
     Log.line(system.unquoted_line("{running.trial.title()} never finished: a possible freeze"))
   }
@@ -183,7 +201,7 @@ pub fn Folder.resume(self, plan: Plan) -> Record {
       fail error.other("{@top.display()} has results for other tests or another --time")
     }
 
-    record = Record.new(plan)
+    record = Record.new(plan, record.laptop)
   }
 
   @release_room()

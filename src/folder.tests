@@ -49,7 +49,7 @@ test "a restart keeps every attempt of a long record" {
   folder = new_folder()
   record = record_of([Outcome.test_failed("cpu", :exited(1))] + List.filled(200, Outcome.stopped))
   folder.save(record)
-  expect folder.resume(record.plan) == record and folder.load() == record
+  expect folder.resume(record.plan, Laptop {}) == record and folder.load() == record
 }
 
 const other_plan = plans.parse("cpu: spin slowly", 1500ms)
@@ -66,14 +66,14 @@ test "one result of any kind fixes the plan" {
 
   record = record_of([outcome, :stopped])
   folder.save(record)
-  expect folder.resume(other_plan) fails error.Error(_)
+  expect folder.resume(other_plan, Laptop {}) fails error.Error(_)
   expect folder.load() == record
 }
 
 test "until there's a result, another plan starts afresh" {
   folder = new_folder()
   folder.save(record_of([:slept, :stopped, :not_run("cpu", :no_program)]))
-  expect folder.resume(other_plan) == Record.new(other_plan)
+  expect folder.resume(other_plan, Laptop {}) == Record.new(other_plan)
 }
 
 test "whatever fails as the daemon restarts, a possible freeze is counted just once" {
@@ -82,9 +82,19 @@ test "whatever fails as the daemon restarts, a possible freeze is counted just o
   record.begin(:alone("cpu"), Moment.epoch())
   folder.save(record)
   simulate(() => sim.with_crashes(() => {
-    _ = folder.resume(record.plan) catch _ {}
+    _ = folder.resume(record.plan, Laptop {}) catch _ {}
   }))
 
   Disk.restart(Sim.below(9))
-  expect folder.resume(record.plan) == record_of([:stuck, :interrupted])
+  expect folder.resume(record.plan, Laptop {}) == record_of([:stuck, :interrupted])
+}
+
+test "a folder's laptop never changes, even with a new plan or more to read" {
+  folder = new_folder()
+  first_seen = each(Laptop {}, Laptop { maker: "LENOVO" })
+  plan = record_of([]).plan
+  _ = folder.resume(plan, first_seen)
+  _ = folder.resume(each(plan, other_plan), Laptop { maker: "LENOVO", serial: "PF111" })
+  expect folder.resume(other_plan, Laptop {}).laptop == first_seen
+  expect folder.load()?.laptop == first_seen
 }

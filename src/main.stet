@@ -12,6 +12,7 @@ import tasks
 import ./control { Reply, Shutdown, ShutdownState, Status }
 import ./daemon
 import ./folder { Folder }
+import ./laptop { Laptop }
 import ./plan { Plan, TrialTime }
 import ./record { Record }
 
@@ -60,9 +61,12 @@ claim before Folder.save(target, now) {
 // The first save is made by `resume`, which keeps what it found, once other daemons are locked out.
 claim never uses Folder.save except [Folder.resume, daemon.attempt]
 
-claim before Folder.resume(target, _) {
+claim before Folder.resume(target, _, _) {
   any Folder.occupy(place) returned _ { place == target }
 }
+
+// The laptop that `resume` compares with the folder's is this one.
+claim before Folder.resume(_, _, here) { last Laptop.identify returned seen and seen == here }
 
 claim before daemon.attempt(target, _, _) { Folder.resume(target) returned _ }
 
@@ -85,7 +89,7 @@ fn read_plan(file: Path, trial_time: TrialTime) -> Plan {
 fn run(take folder: Folder, options: RunOptions) -> u8 {
   wanted = read_plan(options.tests.path(), options.time)
   _lock = folder.occupy()
-  var record = folder.resume(wanted)
+  var record = folder.resume(wanted, Laptop.identify())
   listener = net.listen_at(folder.socket())
 
   // Unlike `until_signal`, this doesn't let a second Ctrl-C end the program before the first is
@@ -122,13 +126,22 @@ fn work_until_stopped(folder: Folder, edit record: Record, signals: sockets.Sign
 }
 
 fn status(folder: Folder) -> u8 {
-  found = match control.ask(folder, :status) {
-    some(:status(live)) => live
-    some(other) => fail unexpected(other)
-    none => {
-      record = folder.load() else fail error.other("no burn-in has been started in that folder")
-      Status.of(record, is_live: false)
-    }
+  // No verdict is given for a folder that's seen to be another laptop's.
+  claim if succeeds and result != error_exit_code {
+    last Folder.load returned some(record)
+      and last Laptop.identify returned here
+      and not record.laptop.differs_from(here)
+  }
+
+  reply = control.ask(folder, :status)
+  if reply is some(other) and other is not :status(_) { fail unexpected(other) }
+  record = folder.load() else fail error.other("no burn-in has been started in that folder")
+  found = if reply is some(:status(live)) { live } else { Status.of(record, is_live: false) }
+
+  // A daemon has looked too, but its user may not be able to read the serial number.
+  if record.laptop.differs_from(Laptop.identify()) {
+    io.write_stdout("This folder belongs to another laptop.\n{found.report}")
+    return error_exit_code
   }
 
   io.write_stdout(found.report)

@@ -725,7 +725,7 @@ test "a pass on one laptop isn't a pass on the next" {
 
     move_to(second_laptop)
     expect ask_status() == CommandResult { exit_code: 2, stdout: foreign_notice + passed.stdout }
-    expect run_command(run_line) == refusal("burn belongs to another laptop")
+    expect run_command(run_line) == refusal(`"burn" belongs to another laptop`)
     expect passed.stdout.lines().has("Laptop: LENOVO 20L5, serial PF111")
 
     move_to(["LENOVO", "20L5", none])
@@ -771,6 +771,68 @@ test "a folder is refused and left as it is exactly where the laptop is seen to 
     } else {
       expect away == at_home and process.exit_code() is none
       expect ask_status().exit_code == if at_home.exit_code == 0 { 0 } else { 3 }
+    }
+  })
+}
+
+test "a freeze is still recorded when the folder comes back from another laptop" {
+  on_laptop(() => {
+    move_to(first_laptop)
+    _ = start_command(run_line)
+    wait(10s)
+    move_to(second_laptop)
+    expect run_command(run_line).exit_code == 2
+
+    move_to(first_laptop)
+    _ = start_command(run_line)
+    wait(10s)
+    expect outcomes() == [:interrupted] and saved().running?.trial == :alone("cpu")
+  })
+}
+
+test "status tells two laptops apart even if the running daemon couldn't" {
+  on_laptop(() => {
+    move_to(first_laptop)
+    _ = start_command(run_line)
+    wait(8m)
+    move_to(second_laptop)
+    main_host().edit_disk(disk => { disk.denied = ["/sys/class/dmi/id/product_serial"] })
+    process = start_command(run_line)
+    wait(10s)
+    main_host().edit_disk(disk => { disk.denied = [] })
+    expect process.exit_code() is none
+    expect ask_status().exit_code == 2 and ask_status().stdout.starts_with(foreign_notice)
+  })
+}
+
+test "the firmware's padding is dropped, a blank is unknown, and no detail can add a line" {
+  on_laptop(() => {
+    move_to(["Dell Inc.  ", "XPS\nPASSED", "  "])
+    _ = start_command(run_line)
+    wait(10s)
+    expect ask_status().stdout.lines().has("Laptop: Dell Inc. XPS\u{fffd}PASSED, serial unknown")
+  })
+}
+
+test "a folder that doesn't name its laptop opens on any, and stays unnamed" {
+  on_laptop(() => {
+    write_file("tests", "cpu: spin")
+    write_file(
+      "burn/record.json",
+      """
+        \{"plan": \{"tests": [\{"name": "cpu", "command": "spin"}], "trial_time": 60},
+        "attempts": [\{"trial": \{"alone": "cpu"}, "started": "2027-01-04T10:00:00Z",
+        "outcome": \{"completed": 60.000871}}]}
+        """,
+    )
+
+    for laptop in [first_laptop, second_laptop] {
+      move_to(laptop)
+      process = start_command(run_line)
+      wait(10s)
+      result = ask_status()
+      expect process.exit_code() is none and result.exit_code == 0
+      expect result.stdout.lines().has("Laptop: unknown unknown, serial unknown")
     }
   })
 }

@@ -1,6 +1,8 @@
-// What the daemon remembers: the plan, how each attempt at a trial ended, and what's running now.
+// What the daemon remembers: the laptop, the plan, how each attempt at a trial ended, and what's
+// running now.
 import json { Json }
 import time
+import ./laptop { Laptop }
 import ./plan { Name, Plan }
 import ./trials { Trial }
 
@@ -42,6 +44,7 @@ pub fn Attempt.is_failure(self) -> Bool {
 }
 
 pub type Record {
+  pub readonly laptop: Laptop = Laptop {},
   pub readonly plan: Plan,
   pub readonly attempts: List<Attempt> = [],
   pub readonly running: Running? = none,
@@ -51,11 +54,12 @@ pub type Record {
 
 pub Record is Json { is_saved = true }
 
-pub fn Record.new(plan: Plan) -> Record { Record { plan } }
+pub fn Record.new(plan: Plan, laptop: Laptop = Laptop {}) -> Record { Record { laptop, plan } }
 
-// Whether this record has the plan and all the attempts of an earlier one.
+// Whether this record has the laptop, the plan and all the attempts of an earlier one.
 pub spec fn Record.keeps(self, earlier: Record) -> Bool {
-  @plan == earlier.plan
+  @laptop == earlier.laptop
+    and @plan == earlier.plan
     and @attempts.size >= earlier.attempts.size
     and every i in 0..earlier.attempts.size { @attempts[i] == earlier.attempts[i] }
 }

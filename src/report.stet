@@ -17,7 +17,10 @@ pub fn render(record: Record, is_live: Bool) -> Text {
   unexplained = diagnosis.unexplained(record)
   verdict = diagnosis.verdict(record)
   [
-    headline(verdict) + "\n" + activity(record, verdict, is_live),
+    headline(verdict)
+      + "\n"
+      + activity(record, verdict, is_live)
+      + "Laptop: {record.laptop.title()}\n",
     failures(record, "Repeatable failures", attempt => blamed.has(attempt.trial)),
     failures(record, "Failures that those account for", attempt => {
       not blamed.has(attempt.trial) and not unexplained.has(attempt)

@@ -20,6 +20,7 @@ test "a report sorts the failures by what explains them" {
     after([:interrupted, :interrupted, :interrupted, full_run, error, full_run, full_run, full_run])
   expect render(record, is_live: true) == """
     FAILED: there is a repeatable failure.
+    Laptop: unknown unknown, serial unknown
 
     Repeatable failures:
       cpu alone  attempt 2  1970-01-01T01:00:00Z  possible freeze
