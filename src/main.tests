@@ -836,3 +836,25 @@ test "a folder that doesn't name its laptop opens on any, and stays unnamed" {
     }
   })
 }
+
+const under_way = "a burn-in is under way: another daemon is using this laptop"
+
+test "a burn-in keeps another folder's out until it has its verdict" {
+  on_laptop(() => {
+    first = start_command(run_line)
+    wait(10s)
+    write_file("other", "memory: fill")
+    other_run = "run --folder two --tests other --time 1m"
+    second = start_command(other_run)
+    wait(1s)
+    expect not commands_started().has("fill")
+    expect second.exit_code() == 2 and second.stderr() == refusal(under_way).stderr
+    expect not io.exists("two")
+
+    wait(7m)
+    _ = start_command(other_run)
+    wait(1s)
+    expect commands_started().last() == "fill"
+    expect first.exit_code() is none and ask_status().exit_code == 0 and outcomes().size == 7
+  })
+}

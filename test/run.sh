@@ -132,6 +132,22 @@ ends_with 2
 await is_gone "$(cat pid)"
 cmp -s earlier/record.json replaced/record.json || fail "it saved to a folder that wasn't its own"
 
+# A test that outlives its daemon holds up another folder's trials. The process between the two is
+# killed as well, or it would end the test.
+folder=orphaning
+echo 'gpu: echo $PPID > parent; sleep 5; touch ended' > tests
+start 1m
+await test -s parent
+kill -STOP "$daemon"
+kill -KILL "$(cat parent)" "$daemon"
+ends_with 137
+folder=next
+echo 'cpu: ls ended > seen; touch began; sleep 60' > tests
+start 1m
+await test -e began
+stop
+[ -s seen ] || fail "a test began beside one from another folder"
+
 # A hundred tests run at once, and make a report of 5,051 trials.
 folder=many
 seq 100 | sed 's/.*/t&: echo &; sleep 60/' > tests
