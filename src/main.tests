@@ -858,3 +858,56 @@ test "a burn-in keeps another folder's out until it has its verdict" {
     expect first.exit_code() is none and ask_status().exit_code == 0 and outcomes().size == 7
   })
 }
+
+type FolderNumber = Int where 0 <= it < 3
+type Move = start(FolderNumber) | start_all | stop(FolderNumber) | kill(FolderNumber) | wait_a_trial
+type Moves = List<Move> where it.size <= 10
+data Daemon { folder: Int, process: scenarios.HostProcess }
+
+fn start_daemon(folder: Int) -> Daemon {
+  Daemon { folder, process: start_command("run --folder f{folder} --tests tests --time 20s") }
+}
+
+// Whether the daemon is still there, and has yet to give its verdict.
+fn Daemon.is_busy(self) -> Bool {
+  log = @process.stderr()
+  @process.exit_code() is none
+    and not ["PASSED", "FAILED", "INCONCLUSIVE"].any(verdict => log.contains(verdict))
+}
+
+test "however daemons come and go, one works at a time, and an idle laptop takes any" (
+  moves: Moves,
+) {
+  on_laptop(() => {
+    write_file("tests", "cpu: spin")
+    var daemons = List<Daemon>()
+    for move in moves {
+      was_busy = daemons.any(daemon => daemon.is_busy())
+      taken = daemons.filter(daemon => daemon.process.exit_code() is none).map(it => it.folder)
+      earlier = daemons.size
+      match move {
+        :start(folder) => daemons.push(start_daemon(folder))
+        :start_all => for folder in 0..3 { daemons.push(start_daemon(folder)) }
+        :stop(folder) => _ = run_command("stop --folder f{folder}")
+        :kill(folder) => for daemon in daemons {
+          if daemon.folder == folder and daemon.process.exit_code() is none {
+            daemon.process.signal(:kill)
+          }
+        }
+        :wait_a_trial => wait(18s)
+      }
+
+      wait(3s)
+      expect daemons.count(daemon => daemon.is_busy()) <= 1
+
+      // A newcomer is only turned away by a burn-in, or by a daemon that has its folder.
+      is_busy = daemons.any(daemon => daemon.is_busy())
+      for newcomer in daemons[earlier..] {
+        if newcomer.process.exit_code() is some(code) {
+          expect code == 2 and (was_busy or is_busy or taken.has(newcomer.folder))
+          expect not newcomer.process.stderr().contains("attempt")
+        }
+      }
+    }
+  })
+}
