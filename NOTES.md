@@ -15,6 +15,7 @@ None.
 6. A failure that has been recorded is never lost, and always shows in the report.
 7. A folder's results are never added to, or given as a pass, on a laptop that's seen to be a
    different one.
+8. Tests of two burn-ins never run side by side on one laptop.
 
 ## Other rules
 
@@ -24,8 +25,8 @@ None.
 - A laptop can't pass after a failure or an interruption, even one that never came back.
 - Any unfinished attempt is a possible freeze, even if only the daemon was killed.
 - It's also an interruption if the daemon can't run for 30 seconds during a trial, or if a test is
-  still there two minutes after it was killed. No trial starts while such a test remains: the daemon
-  waits two minutes, and then exits.
+  still there two minutes after it was killed. No trial starts while any folder's test remains: the
+  daemon waits two minutes, and then exits.
 - Such a test is the attempt's outcome even after a sleep or an error. It doesn't count if the
   daemon is stopped within the two minutes, or if one of the trial's commands couldn't be run.
 - Those 30 seconds also count while a trial's tests are starting or stopping, up to the moment that
@@ -57,6 +58,8 @@ None.
   can be read later. Spaces around them are dropped, and a blank one is unknown.
 - A damaged record is refused, and never replaced. One that was edited is accepted if it's still
   well formed.
+- `run` waits half a second for another daemon's burn-in to end, and is then turned away without
+  making its folder. That goes for a folder that already has its verdict too.
 - One daemon uses a folder at a time, and stays after its verdict until it's stopped. It answers
   only its own user and root.
 - If its folder is moved, removed or emptied, the daemon notices within a second, ends its tests and

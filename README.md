@@ -30,6 +30,11 @@ A new folder remembers the laptop's maker, model and serial number, and the repo
 laptop where any of them differs, `run` exits with 2 and leaves the folder as it is. `status` prints
 the report under `This folder belongs to another laptop.`, and exits with 2.
 
+A laptop has one burn-in at a time. Until a daemon has its verdict, any other `run` says that a
+burn-in is under way and exits with 2, whatever its folder or user. If a killed daemon left tests
+behind, any folder's trials wait for them. That takes locks on the folders /dev/shm and /run/lock,
+so a service or a container has to see the laptop's own.
+
 A *trial* runs some of the tests side by side for `--time`. The first has all of them, and then each
 runs alone and in each pair. When a trial fails, its tests are tried alone and in pairs again, and
 then so is the trial. `status` lists the repeatable failures, the unexplained ones and each trial,
@@ -104,6 +109,8 @@ and whatever is still running then gets SIGTERM. Output goes to results/logs/ATT
 - No trial begins until the earlier tests have let go of their lock. If a trial's own tests don't,
   it's an interruption, unless it was stopped or a command couldn't be run. That a test's processes
   hold that lock is only tested.
+- A daemon takes the laptop's lock before it takes up a folder. That it holds the lock until its
+  verdict, and that this keeps other daemons out, are only tested, and only with one user.
 - An attempt that was recorded as stopped is never a failure, and a test's error only counts after a
   wait for a request to stop. Noticing that request, and the wait's length, are only tested.
 

@@ -9,6 +9,7 @@ import ./folder { Folder }
 import ./record { Record }
 import ./report
 import ./trials { Trial }
+import ./turns
 import ./workload { Workload }
 
 // Returns when there's a verdict, or when the task is canceled, which is a request to stop.
@@ -17,15 +18,16 @@ pub fn run_trials(folder: Folder, edit record: Record) {
   claim before attempt(_, so_far, trial) {
     diagnosis.next_trial(so_far) == trial
       and last workload.wait_until_idle(lock_file) returned true
-      and lock_file == folder.tests_lock()
+      and lock_file == turns.tests_lock()
       and after attempt(_, _, _) returned _ { workload.wait_until_idle returned true }
   }
 
   while diagnosis.next_trial(record) is some(trial) {
     invariant every Folder.save(place, saved) returned _ { place == folder and record.keeps(saved) }
 
-    // A test wouldn't be running alone if part of an earlier one were still there.
-    is_idle = workload.wait_until_idle(folder.tests_lock())
+    // A test wouldn't be running alone if part of an earlier one, from any folder, were still
+    // there.
+    is_idle = workload.wait_until_idle(turns.tests_lock())
     if tasks.is_canceled() { return }
     if not is_idle {
       fail error.other("an earlier test won't end, so restart the laptop")
@@ -88,7 +90,7 @@ pub fn attempt(folder: Folder, edit record: Record, trial: Trial) {
   claim every Folder.save(place, saved) returned _ { place == folder and record.keeps(saved) }
 
   number = record.attempts.size + 1
-  var load = Workload.new(trial.tests(record.plan), folder.make_logs(number), folder.tests_lock())
+  var load = Workload.new(trial.tests(record.plan), folder.make_logs(number), turns.tests_lock())
   folder.reserve_room(record)
   log(number, trial, "starting")
   record.begin(trial, Clock.now())

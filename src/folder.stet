@@ -21,7 +21,6 @@ pub fn Folder.at(top: Path) -> Folder { Folder { top } }
 fn Folder.record_file(self) -> Path { "{@top}/record.json" }
 fn Folder.reserve_file(self) -> Path { "{@top}/reserve" }
 pub fn Folder.socket(self) -> Path { "{@top}/control.sock" }
-pub fn Folder.tests_lock(self) -> Path { "{@top}/tests.lock" }
 
 // Makes the folder if it's new, and keeps other daemons out of it. The lock is on the folder
 // itself, so removing a file can't undo it. The system releases it however this process ends.

@@ -15,6 +15,7 @@ import ./folder { Folder }
 import ./laptop { Laptop }
 import ./plan { Plan, TrialTime }
 import ./record { Record }
+import ./turns
 
 // Runs overlapping stress tests on a laptop, and narrows down which of them make it freeze.
 data Burnin {
@@ -70,6 +71,9 @@ claim before Folder.resume(_, _, here) { last Laptop.identify returned seen and 
 
 claim before daemon.attempt(target, _, _) { Folder.resume(target) returned _ }
 
+// A daemon that's turned away by another burn-in hasn't touched its folder.
+claim before Folder.occupy(_) { turns.take_turn returned _ }
+
 // No file is saved or removed without a fresh look that the folder is still this daemon's.
 claim before io.save(_, _, _) inside Folder.save, Folder.reserve_room {
   Folder.is_occupied returned true
@@ -88,6 +92,7 @@ fn read_plan(file: Path, trial_time: TrialTime) -> Plan {
 
 fn run(take folder: Folder, options: RunOptions) -> u8 {
   wanted = read_plan(options.tests.path(), options.time)
+  var turn: io.Lock? = turns.take_turn()
   _lock = folder.occupy()
   var record = folder.resume(wanted, Laptop.identify())
   listener = net.listen_at(folder.socket())
@@ -97,7 +102,7 @@ fn run(take folder: Folder, options: RunOptions) -> u8 {
   sockets.receive_signals([:term, :int, :hup, :quit, :tstp], signals => {
     with Shutdown = ShutdownState.new() {
       tasks.cancel_when(
-        () => work_until_stopped(folder, edit record, signals),
+        () => work_until_stopped(folder, edit record, edit turn, signals),
         () => control.serve(listener, folder),
       )
     }
@@ -106,12 +111,18 @@ fn run(take folder: Folder, options: RunOptions) -> u8 {
   0
 }
 
-fn work_until_stopped(folder: Folder, edit record: Record, signals: sockets.SignalQueue) {
+fn work_until_stopped(
+  folder: Folder,
+  edit record: Record,
+  edit turn: io.Lock?,
+  signals: sockets.SignalQueue,
+) {
   var is_folder_lost = false
   tasks.cancel_when_with(
     edit is_folder_lost,
     () => {
       daemon.run_trials(folder, edit record)
+      turn = none               // Another folder's burn-in may begin now.
       _ = tasks.sleep(forever)  // The daemon stays, for the volunteer to ask for its verdict.
     },
     (edit is_lost) => {
@@ -120,7 +131,7 @@ fn work_until_stopped(folder: Folder, edit record: Record, signals: sockets.Sign
     },
   )
 
-  // Nobody could reach this daemon, and its tests would run beside those of the next.
+  // Nobody could reach this daemon, and it would keep the next from running.
   if is_folder_lost { fail folder.lost_error() }
   Shutdown.confirm()
 }

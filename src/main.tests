@@ -22,6 +22,8 @@ const three_tests = "cpu: spin\ndisk: churn\ngpu: draw\n"
 fn on_laptop(scene: fn()) {
   scenarios.run(main, autostart: false, files: [("tests", three_tests)], () => {
     Exec.register("/bin/sh", Script { steps: [:sleep(24h)] })
+    io.make_folders("/dev/shm")
+    io.make_folders("/run/lock")
     scene()
   })
 }
@@ -34,6 +36,8 @@ fn ask_status() -> CommandResult { run_command("status --folder burn") }
 fn refusal(message: Str) -> CommandResult {
   CommandResult { exit_code: 2, stderr: "burnin: {message}\n" }
 }
+
+const under_way = "a burn-in is under way: another daemon is using this laptop"
 
 // What the laptop has started so far, such as ["spin", "churn"].
 fn commands_started() -> List<Text> { Exec.calls.map(words => words[2]) }
@@ -209,8 +213,11 @@ test "a second daemon is turned away, and doesn't take the first one's trial for
   on_laptop(() => {
     _ = start_command(run_line)
     wait(10s)
-    expect run_command(run_line) == refusal("another daemon is using burn")
+    expect run_command(run_line) == refusal(under_way)
     expect outcomes().is_empty() and commands_started().size == 3
+
+    wait(8m)
+    expect run_command(run_line) == refusal("another daemon is using burn")
   })
 }
 
@@ -466,7 +473,7 @@ test "a freeze while the tests are starting counts too" {
     set_disk_fault(:slow(1s))
     process = start_command(run_line)
     while not process.stderr().contains("starting") { wait(100ms) }
-    obstacle = io.lock("burn/tests.lock")
+    obstacle = io.lock(turns.tests_lock())
     wait(10s)
     expect saved().running is not none and commands_started().is_empty()
 
@@ -483,7 +490,7 @@ test "a freeze while the tests are stopping counts too, but a test that's slow t
     script("churn", Script { steps: [:sleep(24h)], ignores_signals: true })
     _ = start_command(run_line)
     wait(10s)
-    slow_process = io.lock("burn/tests.lock", shared: true)
+    slow_process = io.lock(turns.tests_lock(), shared: true)
 
     // At 65s the daemon is waiting for a test to heed SIGTERM, and at 75s for a killed one to go.
     wait(each(55s, 65s))
@@ -500,7 +507,7 @@ test "a freeze that the daemon has seen isn't forgotten at a later stop" {
   on_laptop(() => {
     _ = start_command(run_line)
     wait(10s)
-    _slow_process = io.lock("burn/tests.lock", shared: true)
+    _slow_process = io.lock(turns.tests_lock(), shared: true)
     wait(55s)
     main_host().pause(45s)
     wait(55s)
@@ -537,7 +544,7 @@ test "a test that can't be killed counts against its trial, and no other runs be
   on_laptop(() => {
     process = start_command(run_line)
     wait(10s)
-    hung_process = io.lock("burn/tests.lock", shared: true)
+    hung_process = io.lock(turns.tests_lock(), shared: true)
     expect process.wait_for_exit(10m) == 2 and process.stderr().contains("restart the laptop")
     expect outcomes() == [:stuck] and commands_started().size == 3
 
@@ -556,7 +563,7 @@ test "a test that can't be killed counts even if the trial ended early" {
     if not has_slept { script("spin", Script { steps: [:sleep(30s)], code: 1 }) }
     process = start_command(run_line)
     wait(10s)
-    _hung_process = io.lock("burn/tests.lock", shared: true)
+    _hung_process = io.lock(turns.tests_lock(), shared: true)
     if has_slept { suspend() }
     expect process.wait_for_exit(10m) == 2 and process.stderr().contains("restart the laptop")
     expect outcomes() == [:stuck]
@@ -567,7 +574,7 @@ test "a stop while the daemon waits for a killed test to go isn't a failure" {
   on_laptop(() => {
     _ = start_command(run_line)
     wait(10s)
-    _slow_process = io.lock("burn/tests.lock", shared: true)
+    _slow_process = io.lock(turns.tests_lock(), shared: true)
     wait(1m)
     expect ask_to_stop() == stopped and outcomes() == [:stopped]
   })
@@ -578,7 +585,7 @@ test "a stop during that wait doesn't wipe out an error" {
     script("spin", Script { steps: [:sleep(30s)], code: 1 })
     _ = start_command(run_line)
     wait(10s)
-    _slow_process = io.lock("burn/tests.lock", shared: true)
+    _slow_process = io.lock(turns.tests_lock(), shared: true)
     wait(1m)
     expect ask_to_stop() == stopped and outcomes() == [:test_failed("cpu", :exited(1))]
   })
@@ -836,8 +843,6 @@ test "a folder that doesn't name its laptop opens on any, and stays unnamed" {
     }
   })
 }
-
-const under_way = "a burn-in is under way: another daemon is using this laptop"
 
 test "a burn-in keeps another folder's out until it has its verdict" {
   on_laptop(() => {

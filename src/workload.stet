@@ -248,7 +248,7 @@ fn Workload.start(self, test: Test) -> exec.StartResult {
     output: :file("{@logs}/{test.name}.log", :append),
     error: :same_as_output,
     extra_fds: [inherited.id()],
-    input_permit: exec.any_input(),  // Any descriptor counts as input, even this empty file.
+    input_permit: exec.any_input(),  // Any descriptor counts as input, even this lock.
     // Nothing that a test starts may live on into a trial that it isn't part of.
     group: :tree(straggler_time),
   }

@@ -3,6 +3,9 @@
 # simulated laptop can't show this, since its programs leave nothing behind.
 set -eu
 
+# A laptop has one burn-in at a time, so the scripts take turns.
+[ -n "${HAS_TURN-}" ] || HAS_TURN=yes exec flock -o "$PROGRAM" sh "$0"
+
 # Runs one test, and checks how its first attempt ends.
 check() {
   folder=$1 time=$2 command=$3 expected=$4
@@ -21,10 +24,12 @@ check() {
 }
 
 # Tries a way of ending at the start of the shortest trial, and in the last second of a longer one.
+# The gate has time for one way with each kind of leftover, and slow/late_errors.sh tries them all.
 try_ending() {
   count=$((count + 1))
-  check "short$count" 1s "$workers $1" "$2" &
-  check "long$count" 3s "$workers sleep 2.1; $1" "$2" &
+  case ${EVERY_CASE-$count} in yes | 1 | 5 | 9 | 10) ;; *) return ;; esac
+  check "short$count" 1s "$workers $1" "$2"
+  check "long$count" 3s "$workers sleep 2.1; $1" "$2"
 }
 
 # The last of these outlives a signal from its own test, and so is given longer than a second.
@@ -34,11 +39,9 @@ for workers in '' 'sleep 60 &' 'setsid sleep 60 &' "trap '' TERM; sleep 6 & kill
   try_ending 'kill -SEGV $$' 'cpu was killed by signal 11'
   try_ending 'exit 127' "cpu names a program that is missing or can't be run"
 done
-wait
 
 # How a test exits once it's told to isn't held against it. Nor are workers that soon finish.
-check told 1s "trap 'exit 3' TERM; sleep 60 & wait" 'ran its full time' &
-check brief 1s 'sleep 0.2 &' 'ran its full time' &
-wait
+check told 1s "trap 'exit 3' TERM; sleep 60 & wait" 'ran its full time'
+check brief 1s 'sleep 0.2 &' 'ran its full time'
 
 [ ! -e wrong ] || { cat wrong; exit 1; }

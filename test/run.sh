@@ -2,6 +2,9 @@
 # Runs the built program, $PROGRAM, with real processes, signals and sockets, in an empty folder.
 set -eu
 
+# A laptop has one burn-in at a time, so the scripts take turns.
+[ -n "${HAS_TURN-}" ] || HAS_TURN=yes exec flock -o "$PROGRAM" sh "$0"
+
 daemon=
 trap '[ -z "$daemon" ] || kill -KILL "$daemon"' EXIT
 
@@ -91,8 +94,8 @@ for way in socket TERM INT QUIT TSTP everything; do
   rm -f pid
   start 1m
   await test -s pid
-  [ "$(readlink "/proc/$(cat pid)/fd/3")" -ef stops/tests.lock ] || fail "a test lacks the lock"
-  if flock -n stops/tests.lock true; then fail "the tests' lock isn't held"; fi
+  [ "$(readlink "/proc/$(cat pid)/fd/3")" -ef /run/lock ] || fail "a test lacks the lock"
+  if flock -n /run/lock true; then fail "the tests' lock isn't held"; fi
   case $way in
     socket) stop ;;
     everything) kill "$(cat pid)"; kill "$daemon"; ends_with 0 ;;
@@ -117,13 +120,13 @@ status_is 4
 report_has 'Running now: cpu alone'
 stop
 
-# A daemon keeps others out even without its lock files, but gives up a folder that's been replaced.
+# A daemon keeps others out without any lock file, but gives up a folder that's been replaced.
 folder=replaced
 echo 'cpu: echo $$ > pid; exec sleep 60' > tests
 rm -f pid
 start 1m
 await test -s pid
-rm replaced/*.lock
+rm -f replaced/*.lock
 "$PROGRAM" run --folder "$folder" --tests tests 2> report || true
 report_has 'another daemon is using'
 mv replaced earlier
@@ -132,10 +135,27 @@ ends_with 2
 await is_gone "$(cat pid)"
 cmp -s earlier/record.json replaced/record.json || fail "it saved to a folder that wasn't its own"
 
+# Another folder has to wait for the first one's verdict, and no longer.
+folder=one
+echo 'cpu: touch first; sleep 60' > tests
+start 3s
+await test -e first
+echo 'cpu: touch second; sleep 60' > others
+code=0
+"$PROGRAM" run --folder two --tests others 2> report || code=$?
+report_has 'a burn-in is under way'
+[ "$code" = 2 ] && [ ! -e second ] && [ ! -e two ] || fail "a second burn-in began"
+await status_is 0
+"$PROGRAM" run --folder two --tests others 2>> daemon.log &
+await test -e second
+"$PROGRAM" stop --folder two > /dev/null
+wait $!
+stop
+
 # A test that outlives its daemon holds up another folder's trials. The process between the two is
 # killed as well, or it would end the test.
 folder=orphaning
-echo 'gpu: echo $PPID > parent; sleep 5; touch ended' > tests
+echo 'gpu: (echo $PPID > parent; sleep 5; touch ended) & wait' > tests
 start 1m
 await test -s parent
 kill -STOP "$daemon"
