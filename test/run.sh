@@ -191,3 +191,17 @@ start 1m
 ends_with 2
 status_is 4
 report_has 'cpu exits while its work is still in the background'
+
+folder=quote
+cat > tests <<'END'
+a: touch ran
+b: touch ran; echo "hello
+END
+code=0
+timeout 20 "$PROGRAM" run --folder "$folder" --tests tests --time 1s 2> report || code=$?
+report_has 'line 2: '
+[ "$code" = 2 ] && [ ! -e ran ] || fail "expected the list to be refused before anything ran"
+sed -i '2s/$/"/' tests
+start 1s
+await status_is 0
+stop
