@@ -1,0 +1,38 @@
+#!/bin/sh
+# Damages sound lines in every way that dropping or doubling one mark can. Each line that the shell
+# then can't parse has to be refused, with its number, and with nothing run or recorded.
+set -eu
+
+# A laptop has one burn-in at a time, so the scripts take turns.
+[ -n "${HAS_TURN-}" ] || HAS_TURN=yes exec flock -o "$PROGRAM" sh "$0"
+
+awk '{
+  for (at = 1; at <= length; at++) if (substr($0, at, 1) !~ /[a-z ]/) {
+    print substr($0, 1, at - 1) substr($0, at + 1)
+    print substr($0, 1, at) substr($0, at)
+  }
+}' > damaged <<'END'
+touch ran; echo "a $(touch ran) ${b}" 'c' `touch ran` > ran
+touch ran && (echo a | cat) || { echo b; }
+touch ran; if true; then for a in b; do echo; done; fi
+touch ran; case a in a | b) echo ;; esac
+END
+
+while read -r line; do
+  printf '%s\n' "$line" | sh -n 2> /dev/null || printf '%s\n' "$line"
+done < damaged > bad
+
+# The shell would take these for options of its own.
+printf '%s\n' '--cpu 0' '-x' '+x touch ran' >> bad
+[ "$(wc -l < bad)" -gt 40 ] || { echo "expected more lines to try"; exit 1; }
+
+while read -r line; do
+  printf '# A comment\na: touch ran\n\nb: %s\nc: touch ran\n' "$line" > tests
+  code=0
+  timeout 20 "$PROGRAM" run --folder results --tests tests 2> said || code=$?
+  if [ "$code" != 2 ] || ! grep -q 'line 4: ' said || [ -e ran ] || [ -e results ]; then
+    echo "wasn't refused cleanly: $line"
+    cat said
+    exit 1
+  fi
+done < bad
