@@ -16,6 +16,7 @@ None.
 7. A folder's results are never added to, or given as a pass, on a laptop that's seen to be a
    different one.
 8. Tests of two burn-ins never run side by side on one laptop.
+9. A line that the shell can't parse is never held against the laptop.
 
 ## Other rules
 
@@ -52,6 +53,7 @@ None.
   in the background isn't held against the laptop. The daemon says so, and exits with 2.
 - Once a folder has a result, its tests, their order and `--time` can't change. `--time` is ten
   minutes by default, and at least a second.
+- A command that begins with `#`, `-` or `+` is refused as a mistake in the list.
 - A test's name has only ASCII letters, digits, `-` and `_`. Its command runs in the daemon's
   working folder, with no input. Its log isn't trimmed, and a freeze may lose the end of it.
 - A folder's maker, model and serial number never change, even with a new plan, or if more of them

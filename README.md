@@ -22,6 +22,9 @@ on it whenever you like:
     burnin status --folder results
     burnin stop --folder results
 
+A list with a mistake, such as a line that /bin/sh can't parse, is refused with the line's number
+before anything is run or recorded.
+
 After a freeze or a stop, give the same `run` command again, or have the laptop give it at boot.
 **The folder has to be on a disk that outlasts a restart,** which a live USB system's home usually
 isn't. Give each laptop one folder of its own, and stop the daemon before you move or clear it.
@@ -65,9 +68,10 @@ and whatever is still running then gets SIGTERM. Output goes to results/logs/ATT
 - **One failure rules out a pass.** A trial that has failed once is tried until it fails again, or
   has completed twice more, which is INCONCLUSIVE. If you know the cause, such as a flat battery,
   start again in a new folder.
-- **Try each line by hand first.** A wrong option counts against the laptop. Exit codes 126 and 127
-  never do, even from a command that worked earlier. The daemon takes them to mean that the program
-  is missing or can't be run, and exits with 2.
+- **Try each line by hand first.** A wrong option counts against the laptop. So does a mistake that
+  the shell only finds as it runs, such as one inside `sh -c '...'` or `$((...))`. Exit codes 126
+  and 127 never do, even from a command that worked earlier. The daemon takes them to mean that the
+  program is missing or can't be run, and exits with 2.
 - **Only a pipeline's last command can fail it.**
 - **How a test exits at SIGTERM doesn't count.** So if a tool only reports errors as it finishes,
   give it a run that's shorter than `--time`.
@@ -99,6 +103,8 @@ and whatever is still running then gets SIGTERM. Output goes to results/logs/ATT
   folder's other files alone, are only tested.
 
 **Running a trial**
+- No list is recorded or run until `sh -n` has accepted each of its commands. That this runs none of
+  a command is only tested.
 - The daemon tries to start every test of a trial, and no other, before the trial's time begins.
   That a start which fails ends the trial is only tested.
 - A trial only completes if the stopwatch has reached the full time, it saw no sleep or 30-second

@@ -6,5 +6,5 @@ limits src/main.stet
   may edit $--folder, /dev/shm, /run/lock
   may listen on $--folder/control.sock
   may connect to $--folder/control.sock
-  may run /bin/sh -c *
+  may run /bin/sh -c *, /bin/sh -n -c *
   only src/workload may use programs

@@ -16,6 +16,7 @@ import ./laptop { Laptop }
 import ./plan { Plan, TrialTime }
 import ./record { Record }
 import ./turns
+import ./workload
 
 // Runs overlapping stress tests on a laptop, and narrows down which of them make it freeze.
 data Burnin {
@@ -36,8 +37,8 @@ data RunOptions {
 Burnin is cli.Cli { folder as "--folder FOLDER", command as "COMMAND" }
 RunOptions is cli.Cli { tests as "--tests FILE", time as "--time DURATION" }
 
-// There's no other way to start a test than the one that records it first.
-claim never uses programs except [daemon.attempt]
+// There's no other way to start a test than the one that records it first. `can_parse` runs none.
+claim never uses programs except [daemon.attempt, workload.can_parse]
 claim never uses daemon.attempt except [daemon.run_trials]
 
 // Nothing can replace or remove the record but `Folder.save`. The other two only touch the reserve.
@@ -66,6 +67,11 @@ claim before Folder.resume(target, _, _) {
   any Folder.occupy(place) returned _ { place == target }
 }
 
+// A list isn't recorded, and so none of it is run, until the shell has parsed each of its lines.
+claim before Folder.resume(_, wanted, _) {
+  every test in wanted.tests { workload.can_parse(test.command) returned true }
+}
+
 // The laptop that `resume` compares with the folder's is this one.
 claim before Folder.resume(_, _, here) { last Laptop.identify returned seen and seen == here }
 
@@ -85,9 +91,27 @@ claim before io.remove(_, _) inside Folder.release_room { Folder.is_occupied ret
 const error_exit_code: u8 = 2
 
 fn read_plan(file: Path, trial_time: TrialTime) -> Plan {
-  plan.parse(io.read_text(file), trial_time) catch plan.Mistake(mistake) {
+  claim if succeeds {
+    every test in result.tests { workload.can_parse(test.command) returned true }
+  }
+
+  text = io.read_text(file)
+  wanted = plan.parse(text, trial_time) catch plan.Mistake(mistake) {
     fail error.other("{file.display()}: {mistake}")
   }
+
+  for test in wanted.tests {
+    line = plan.line_number_of(test, text)
+    is_sound = workload.can_parse(test.command) catch e {
+      fail error.other("{file.display()}: line {line}: couldn't check the command: {e}")
+    }
+
+    if not is_sound {
+      fail error.other("{file.display()}: line {line}: the shell can't parse the command")
+    }
+  }
+
+  wanted
 }
 
 fn run(take folder: Folder, options: RunOptions) -> u8 {

@@ -22,6 +22,7 @@ const three_tests = "cpu: spin\ndisk: churn\ngpu: draw\n"
 fn on_laptop(scene: fn()) {
   scenarios.run(main, autostart: false, files: [("tests", three_tests)], () => {
     Exec.register("/bin/sh", Script { steps: [:sleep(24h)] })
+    Exec.register("/bin/sh", Script {}, ["-n"])
     io.make_folders("/dev/shm")
     io.make_folders("/run/lock")
     scene()
@@ -39,8 +40,10 @@ fn refusal(message: Str) -> CommandResult {
 
 const under_way = "a burn-in is under way: another daemon is using this laptop"
 
-// What the laptop has started so far, such as ["spin", "churn"].
-fn commands_started() -> List<Text> { Exec.calls.map(words => words[2]) }
+// The tests that the laptop has started so far, such as ["spin", "churn"].
+fn commands_started() -> List<Text> {
+  Exec.calls.filter(words => words[1] == "-c").map(words => words[2])
+}
 
 fn saved() -> Record {
   json.decode_saved<Record>(read_file("burn/record.json") else panic("there is a record"))
@@ -285,6 +288,16 @@ test "a bad list or time is refused" {
 
     no_time = run_command("run --folder burn --tests tests --time 0s")
     expect no_time.exit_code == 2 and no_time.stderr.contains("has to be at least 1s")
+  })
+}
+
+test "a list is refused if the shell can't parse a line, or can't be asked" {
+  on_laptop(() => {
+    checker = each(Script { code: 2 }, Script { runnable: false })
+    Exec.register("/bin/sh", checker, ["-n", "exit; churn"])
+    result = run_command(run_line)
+    expect result.exit_code == 2 and result.stderr.starts_with(`burnin: "tests": line 2: `)
+    expect commands_started().is_empty() and not io.exists("burn")
   })
 }
 

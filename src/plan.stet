@@ -45,7 +45,7 @@ fn has_distinct_names(tests: [Test]) -> Bool {
 // Reads lines such as "cpu: stress-ng --cpu 0". It skips blank lines, and those that begin with #.
 pub fn parse(text: Str, trial_time: TrialTime) -> Plan {
   var tests = List<Test>()
-  for index, line in text.trim_prefix("\u{feff}").lines() {
+  for index, line in lines_of(text) {
     if line.is_blank() or line.trim().starts_with("#") { continue }
     test = parse_test(line, index + 1)
     if tests.any(earlier => earlier.name == test.name) { fail Mistake.repeated_name(index + 1) }
@@ -56,11 +56,22 @@ pub fn parse(text: Str, trial_time: TrialTime) -> Plan {
   Plan { tests, trial_time }
 }
 
+// Says where a test is in the text that its plan was read from.
+pub fn line_number_of(test: Test, text: Str) -> Int {
+  index = lines_of(text).find_where(line => line.cut(':').0.trim() == test.name)
+  (index else panic("the test is in that text")) + 1
+}
+
+fn lines_of(text: Str) -> List<Str> { text.trim_prefix("\u{feff}").lines() }
+
 fn parse_test(line: Str, line_number: Int) -> Test {
   (label, some(command)) = line.cut(':') else fail Mistake.no_command(line_number)
   name = Name.of(label.trim()) else fail Mistake.bad_name(line_number)
 
-  // The shell would take a command that begins with # for a comment, and succeed.
-  if command.is_blank() or command.trim().starts_with("#") { fail Mistake.no_command(line_number) }
+  // The shell would take a command that begins with # for a comment, and - or + for its own option.
+  if command.is_blank() or command.trim().get(0) is some('#' | '-' | '+') {
+    fail Mistake.no_command(line_number)
+  }
+
   Test { name, command: command.trim() }
 }

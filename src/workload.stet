@@ -1,5 +1,6 @@
 // Runs one trial's commands side by side, for the trial's time.
 import children
+import error
 import exec
 import io
 import system
@@ -34,6 +35,25 @@ pub type Workload {
 pub fn Workload.new(tests: [Test], logs: Path, lock_file: Path) -> Workload {
   // The commands aren't sent any input, so they need no room to queue it.
   Workload { tests: copy tests, logs, lock_file, commands: children.Children<Name>.new(0) }
+}
+
+// Asks the shell whether it can parse a command, without running any of it.
+pub fn can_parse(command: Str) -> Bool {
+  claim before exec.start(started, _) { started == parse_only(command) }
+
+  claim if succeeds and result { last exec.wait_for_end returned :exited(0) }
+
+  match exec.start(parse_only(command)) {
+    :started(shell) => exec.wait_for_end(shell) is :exited(0)
+    :not_runnable => fail error.other("the shell can't be run with it")
+    :failed(reason) => fail error.other("{reason}")
+  }
+}
+
+// A shell reads a whole line before it runs any, so `exit` makes this safe even if it ignores -n.
+fn parse_only(command: Str) -> Command {
+  line = "exit; " + command
+  "/bin/sh -n -c {exec.any_argument(line)}"
 }
 
 // Waits until no process of any test is left. Returns false if one stays, or the task is canceled.
