@@ -1,0 +1,39 @@
+#!/bin/sh
+# Each part of a pipeline counts as it would on its own, with the real daemon and shell.
+set -eu
+
+# A laptop has one burn-in at a time, so the scripts take turns.
+[ -n "${HAS_TURN-}" ] || HAS_TURN=yes exec flock -o "$PROGRAM" sh "$0"
+
+# Runs a list of one line until the daemon has a verdict or ends. Then checks the exit codes of the
+# daemon and of status, and how many attempts ended with the given words.
+check() {
+  rm -rf results log
+  printf '%s\n' "$1" > tests
+  "$PROGRAM" run --folder results --tests tests --time 2s 2> log &
+  daemon=$!
+  for _ in $(seq 400); do
+    if grep -qsE '^(PASSED|FAILED|INCONCLUSIVE|burnin):' log; then break; fi
+    sleep 0.1
+  done
+
+  "$PROGRAM" stop --folder results > /dev/null 2>&1 || true
+  ended=0 status=0
+  wait "$daemon" || ended=$?
+  "$PROGRAM" status --folder results > /dev/null || status=$?
+  got="$ended $status $(grep -cF "$3" log || true)"
+  [ "$got" = "$2" ] || { echo "$1: expected '$2', but got '$got'"; cat log; } >> wrong
+}
+
+check "mem: sh -c 'sleep 0.5; exit 3' | tee mem.txt" '0 1 2' 'mem exited with code 3'
+check 'cpu: no-such-tool --cpu 0 | tee cpu.txt' '2 4 1' 'cpu names a program that is missing'
+check 'cpu: yes | head -c 10M | sha256sum' '0 0 1' ': ran its full time'
+
+# The other parts may outlast the trial.
+check "mem: sh -c 'sleep 1.1; exit 3' | sleep 60" '0 1 2' 'mem exited with code 3'
+check 'cpu: sleep 60 | no-such-tool' '2 4 1' 'cpu names a program that is missing'
+
+# How a part exits once it's told to isn't held against it.
+check "cpu: sh -c 'trap \"exit 3\" TERM; sleep 60 & wait' | cat" '0 0 1' ': ran its full time'
+
+[ ! -e wrong ] || { cat wrong; exit 1; }
