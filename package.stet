@@ -8,3 +8,8 @@ limits src/main.stet
   may connect to $--folder/control.sock
   may run /bin/sh -c *, /bin/sh -n -c *
   only src/workload may use programs
+
+limits test/drawn_lines.stet
+  may edit notes
+  may run /bin/sh -c *
+  only test/drawn_lines may use programs

@@ -6,6 +6,7 @@ import io
 import system
 import tasks
 import unix
+import ./pipelines
 import ./plan { Name, Test }
 import ./record { Outcome, evidence_of }
 import ./stopwatch { Stopwatch }
@@ -255,7 +256,10 @@ fn watch_command(
 spec fn is_watched(test: Test) -> Bool { children.Children<Name>.add(_, test.name) returned true }
 
 fn Workload.start(self, test: Test) -> exec.StartResult {
-  claim before exec.start(command, _) { command == exec.any_shell("/bin/sh", test.command) }
+  claim before exec.start(command, _) {
+    command == exec.any_shell("/bin/sh", pipelines.watched(test.command))
+  }
+
   claim result is :failed(_) or exec.start called
 
   lock = io.lock(@lock_file, shared: true) catch e { return :failed(e.reason) }
@@ -273,7 +277,7 @@ fn Workload.start(self, test: Test) -> exec.StartResult {
     group: :tree(straggler_time),
   }
 
-  exec.start(exec.any_shell("/bin/sh", test.command), options)
+  exec.start(exec.any_shell("/bin/sh", pipelines.watched(test.command)), options)
 }
 
 // Says what's wrong with how a command ended, or none if it finished well.
