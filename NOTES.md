@@ -46,6 +46,11 @@ None.
 - A test that hasn't exited counts as running, whether or not it's doing anything.
 - The exit code alone says whose error it is. A wrong option counts against the laptop, and 126 or
   127 never does, even from a command that worked earlier.
+- A pipeline's exit code is its first error's, or 126 or 127 if any part gave that. `&&`, `||`, `if`
+  and `set -e` go by it, so in `a | b; c` it's lost, as it is in `a; c`. A part that's killed by a
+  signal is reported by the shell's code for that, such as 139.
+- If a part's error is sure to fail the line, the other parts get 0.3 seconds to end. So if they're
+  still running, an error in a trial's last 0.3 seconds is missed.
 - The first error ends its trial, and counts against the whole trial and not the one test.
 - A trial is skipped once a smaller part of it has failed twice.
 - An error only explains other errors, and an interruption only other interruptions.

@@ -54,6 +54,10 @@ whether or not the daemon is running. It exits with the verdict:
 A test fails by exiting with an error. One that exits with 0 is started again until the time is up,
 and whatever is still running then gets SIGTERM. Output goes to results/logs/ATTEMPT/NAME.log.
 
+Each part of a pipeline counts as it would on its own, so `memtester 1G 1 | tee log` fails if
+memtester does, and so does `timeout 5 yes | sha256sum`, since timeout exits with 124. A part that
+only ends because a later one has stopped reading is no error.
+
 `status` and `stop` use the Unix socket results/control.sock. Another program can send it the line
 `status` or `stop`, and gets one line of JSON.
 
@@ -72,7 +76,17 @@ and whatever is still running then gets SIGTERM. Output goes to results/logs/ATT
   the shell only finds as it runs, such as one inside `sh -c '...'` or `$((...))`. Exit codes 126
   and 127 never do, even from a command that worked earlier. The daemon takes them to mean that the
   program is missing or can't be run, and exits with 2.
-- **Only a pipeline's last command can fail it.**
+- **Some pipelines only count by their last part.** Those are the ones:
+  - in a script, a quoted command such as `sh -c 'a | b'`, backquotes or `((...))`;
+  - in the background, if `kill` appears in the line;
+  - in a line that has `PIPESTATUS`, ends in a backslash, or redirects five of the descriptors 4 to 9;
+  - in a line with syntax that only some laptops' /bin/sh has, such as `<(...)`, arrays or `function`.
+- **Losing a reader is told by SIGPIPE,** or exit code 141, which is never an error before a
+  pipeline's last part. A program that exits with a code of its own instead, as Python and `xargs`
+  do, counts as an error, so don't put one before `head`.
+- **A part's error may have to wait for the other parts.** It counts at once in a line's last
+  pipeline, or before `&&`. In a loop, or before `;` or `||`, the shell waits for all the parts, so
+  the error is missed if one of them outlasts the trial.
 - **How a test exits at SIGTERM doesn't count.** So if a tool only reports errors as it finishes,
   give it a run that's shorter than `--time`.
 - **An idle test passes.** One that's paused or deadlocked counts as running, as long as it can be
@@ -109,7 +123,8 @@ and whatever is still running then gets SIGTERM. Output goes to results/logs/ATT
   That a start which fails ends the trial is only tested.
 - A trial only completes if the stopwatch has reached the full time, it saw no sleep or 30-second
   stall, and each test that was seen to end meanwhile exited with 0. Reading the clocks, and hearing
-  that a test has ended, even in the last second, are only tested.
+  that a test has ended, even in the last second, are only tested. So is all that makes a pipeline's
+  parts count.
 - A stall that was seen makes the attempt an interruption, whatever else happened in it. Seeing one
   while the tests start or stop, and no longer looking after a request to stop, are only tested.
 - No trial begins until the earlier tests have let go of their lock. If a trial's own tests don't,
@@ -141,6 +156,7 @@ spots that four tests can have, and on erratic laptops. The whole daemon runs on
 with power cuts, signals, suspends, stalls, full and failing disks, and several callers at once.
 That covers the list of tests, the socket and who may use it, and keeping a second daemon out. The
 scripts in test/ use real processes, signals, locks and sockets, with a killed daemon standing in
-for a freeze. It hasn't been tried on a laptop that really froze.
+for a freeze. Generated lines with pipelines are run in the real dash and bash, and compared with a
+model. It hasn't been tried on a laptop that really froze, and the firmware is only simulated.
 
 A saved record's form and plan are checked each time that it's read.

@@ -10,6 +10,7 @@ limits src/main.stet
   only src/workload may use programs
 
 limits test/drawn_lines.stet
+  may read /bin/bash
   may edit notes
-  may run /bin/sh -c *
+  may run /bin/sh -c *, /bin/bash -c *
   only test/drawn_lines may use programs

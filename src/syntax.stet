@@ -210,13 +210,12 @@ fn Reader.piece(edit self, is_quoted: Bool) {
     while not @input.eat("\"") { @piece(is_quoted: true) }
   } else if @input.eat("$\{") {
     while not @input.eat("}") { @piece(is_quoted) }
+  } else if @input.eat("$((") {
+    @skip_arithmetic()
+    need(@input.eat(")"))
   } else if @input.eat("$(") {
-    if @input.peek_byte() == '(' {
-      @skip_arithmetic()
-    } else {
-      @inner_list()
-      need(@eat(")"))
-    }
+    @inner_list()
+    need(@eat(")"))
   } else if @input.eat("`") {
     while not @input.eat("`") { @skip_escaped_char() }
   } else if not @input.eat("$$") {
@@ -224,7 +223,7 @@ fn Reader.piece(edit self, is_quoted: Bool) {
   }
 }
 
-// Skips arithmetic, in which a bar isn't a pipe.
+// Skips past the parenthesis that closes the latest one. In arithmetic, a bar isn't a pipe.
 fn Reader.skip_arithmetic(edit self) {
   var depth = 1
   while depth > 0 {

@@ -48,7 +48,14 @@ test "a pipeline is final only if its failure ends the line" {
 }
 
 test "syntax that only some shells have isn't guessed at" {
-  line = each("a <(b) | c", "a=(1 2); b | c", `function f { a | b; }`, `a $'\'' | b`, `a | b \`)
+  line = each(
+    "a <(b) | c",
+    "a=(1 2); b | c",
+    `function f { a | b; }`,
+    `a $'\'' | b`,
+    `a | b \`,
+    "a $((1) | 2)) | b",
+  )
   expect find_pipelines(line) is none
 }
 

@@ -46,7 +46,7 @@ fn draw_command(edit rng: random.Rng, depth: Int) -> Piece {
   inner = draw_list(edit rng, depth - 1)
   text = match rng.below(8) {
     0 => "( {inner.text})"
-    1 => "\{ {inner.text}; } 2>&1"
+    1 => "\{ {inner.text}; } 2>> log"
     2 => "value=$( {inner.text})"
     3 => "for do in done; do {inner.text}; done"
     4 => "case b in (c) ;; a | b) {inner.text};; esac"
@@ -107,13 +107,73 @@ fn check(shell: Str, line: Piece) {
 
   notes = io.read_text("notes").lines().map(note => copy note).sorted()
   if ending != line.ending or notes != line.notes.sorted() {
-    fail error.other(
-      "{shell} ended as {ending}, and not {line.ending}, or ran {notes}: {line.text}"
-    )
+    Console.print("{shell}: {line.text}\nexpected {line.ending} and {line.notes.sorted()}")
+    Console.print("but got {ending} and {notes}\n{result.error.utf8_lossy()}")
+    fail error.other("a line didn't end as its parts would")
+  }
+}
+
+// What drawn lines leave out: data in the pipes, the shell's state, and parts that take a while.
+const examples: List<(Str, Ending, Str)> = [
+  ("echo b | tr b c | cat >> notes", :fine, "c"),
+  (`echo a | { cat | tr a b; } | cat - >> notes # it's | fine`, :fine, "b"),
+  (`sh -c 'exit 5'; echo $? | cat >> notes`, :fine, "5"),
+  (`sh -c 'exit 5' | cat; echo $? >> notes`, :fine, "5"),
+  (`work() { echo "$2" | cat; }; IFS=0; set -u; work a b >> notes`, :fine, "b"),
+  ("exec 4>> notes 6< /dev/null; echo a | cat >&4", :fine, "a"),
+  ("set -e; false | cat; echo a >> notes", :error, ""),
+  (`set -e; { false; echo a; } | cat >> notes`, :error, ""),
+  ("set -e; ! true; yes | head -n 1 >> notes", :fine, "y"),
+  ("while :; do echo a; done | cat | head -n 1 >> notes", :fine, "a"),
+  ("true | sh -c 'kill -PIPE $$'", :error, ""),
+  ("sh -c 'sleep 0.2; kill -KILL $$' 2>&1 | true", :error, ""),
+  ("no-such-tool | grep -q a", :missing, ""),
+  ("sh -c 'trap \"\" PIPE; exec yes' | no-such-tool", :missing, ""),
+  ("false | (sleep 0.6; echo a > late); cat late >> notes", :fine, "a"),
+  ("while false | cat; do echo a >> notes; break; done", :fine, ""),
+  ("false | cat & wait $!", :error, ""),
+  ("yes | cat > /dev/null & kill $!", :fine, ""),
+]
+
+fn can_parse(shell: Str, line: Str) -> Bool {
+  exec.run(exec.any_shell(shell, "exit; " + line), timeout: 30s).status is :exited(0)
+}
+
+// However odd a line is, watching it mustn't turn it into one that the shell can't parse.
+fn check_damaged(shell: Str, edit rng: random.Rng) {
+  var chars = draw_list(edit rng, 1).text.char_list()
+  marks = " |&;()<>'\"`\\$#!\{}".char_list()
+  for _ in 0..=rng.below(2) {
+    at = rng.below(chars.size)
+    if rng.below(2) == 0 {
+      _ = chars.remove(at)
+    } else {
+      chars.insert(at, marks[rng.below(marks.size)])
+    }
+  }
+
+  line = chars.map(char => "{char}").join("")
+  if can_parse(shell, line) and not can_parse(shell, pipelines.watched(line)) {
+    Console.print("{shell}: {line}")
+    fail error.other("a line no longer parses once it's watched")
   }
 }
 
 fn main() {
-  var rng = random.new(1)
-  for round in 0..150 { check("/bin/sh", draw_list(edit rng, round % 3)) }
+  // On some laptops, /bin/sh is bash.
+  for shell in if io.exists("/bin/bash") { ["/bin/sh", "/bin/bash"][..] } else { ["/bin/sh"][..] } {
+    for (text, ending, note) in examples {
+      check(shell, Piece { text, ending, notes: if note.is_empty() { [] } else { [note] } })
+    }
+
+    var rng = random.new(1)
+    for _ in 0..1000 { check_damaged(shell, edit rng) }
+    for round in 0..100 {
+      var line = draw_list(edit rng, round % 3)
+
+      // After an error, a line's last pipeline only waits a moment to hear of a missing program.
+      if line.ending is :missing { line.text += "; exit" }
+      check(shell, line)
+    }
+  }
 }
