@@ -2,7 +2,9 @@
 
 ## Open questions about the spec
 
-None.
+- **Should an older folder that failed for a stray quote be reopened?** It keeps its verdict, as the
+  ticket asks of older folders, though rule 9 would clear it. So does one that passed with an error
+  in a pipeline. Start those again in a new folder.
 
 ## Rules that must always hold
 
@@ -49,8 +51,7 @@ None.
 - A pipeline's exit code is its first error's, or 126 or 127 if any part gave that. `&&`, `||`, `if`
   and `set -e` go by it, so in `a | b; c` it's lost, as it is in `a; c`. A part that's killed by a
   signal is reported by the shell's code for that, such as 139.
-- If a part's error is sure to fail the line, the other parts get 0.3 seconds to end. So if they're
-  still running, an error in a trial's last 0.3 seconds is missed.
+- If a part's error is sure to fail the line, the other parts get 0.3 seconds to end.
 - The first error ends its trial, and counts against the whole trial and not the one test.
 - A trial is skipped once a smaller part of it has failed twice.
 - An error only explains other errors, and an interruption only other interruptions.

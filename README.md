@@ -79,14 +79,16 @@ only ends because a later one has stopped reading is no error.
 - **Some pipelines only count by their last part.** Those are the ones:
   - in a script, a quoted command such as `sh -c 'a | b'`, backquotes or `((...))`;
   - in the background, if `kill` appears in the line;
-  - in a line that has `PIPESTATUS`, ends in a backslash, or redirects five of the descriptors 4 to 9;
-  - in a line with syntax that only some laptops' /bin/sh has, such as `<(...)`, arrays or `function`.
+  - in a line that has `PIPESTATUS`, ends in a backslash, or redirects five of descriptors 4 to 9;
+  - in a line that's nested hundreds deep, or has syntax that only some laptops' /bin/sh knows, such
+    as `<(...)`, arrays or `function`.
 - **Losing a reader is told by SIGPIPE,** or exit code 141, which is never an error before a
   pipeline's last part. A program that exits with a code of its own instead, as Python and `xargs`
   do, counts as an error, so don't put one before `head`.
 - **A part's error may have to wait for the other parts.** It counts at once in a line's last
-  pipeline, or before `&&`. In a loop, or before `;` or `||`, the shell waits for all the parts, so
-  the error is missed if one of them outlasts the trial.
+  pipeline, or before `&&`. In a loop, a function or `$(...)`, or before `;` or `||`, the shell
+  waits for all the parts, so the error is missed if one of them outlasts the trial. So is an error
+  in a trial's last 0.3 seconds, if another part is still running.
 - **How a test exits at SIGTERM doesn't count.** So if a tool only reports errors as it finishes,
   give it a run that's shorter than `--time`.
 - **An idle test passes.** One that's paused or deadlocked counts as running, as long as it can be
@@ -159,4 +161,5 @@ scripts in test/ use real processes, signals, locks and sockets, with a killed d
 for a freeze. Generated lines with pipelines are run in the real dash and bash, and compared with a
 model. It hasn't been tried on a laptop that really froze, and the firmware is only simulated.
 
-A saved record's form and plan are checked each time that it's read.
+The scripts can't run beside a real burn-in. slow/late_errors.sh takes two minutes, and is run by
+hand. A saved record's form and plan are checked each time that it's read.

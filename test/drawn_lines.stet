@@ -136,6 +136,7 @@ const examples: List<(Str, Ending, Str)> = [
 ]
 
 fn can_parse(shell: Str, line: Str) -> Bool {
+  // allow(data-may-run): the line is meant to be shell code, and this script drew it.
   exec.run(exec.any_shell(shell, "exit; " + line), timeout: 30s).status is :exited(0)
 }
 
