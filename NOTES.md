@@ -2,9 +2,7 @@
 
 ## Open questions about the spec
 
-- **Should an older folder that failed for a stray quote be reopened?** It keeps its verdict, as the
-  ticket asks of older folders, though rule 9 would clear it. So does one that passed with an error
-  in a pipeline. Start those again in a new folder.
+None.
 
 ## Rules that must always hold
 
@@ -13,18 +11,32 @@
 3. A test is blamed alone only if it failed while running alone.
 4. A requested shutdown never counts as a freeze, or as any other failure.
 5. A laptop passes only after every test and pairing has completed its full time without
-   interruption.
+   interruption, in all of its folder's rounds.
 6. A failure that has been recorded is never lost, and always shows in the report.
 7. A folder's results are never added to, or given as a pass, on a laptop that's seen to be a
    different one.
 8. Tests of two burn-ins never run side by side on one laptop.
 9. A line that the shell can't parse is never held against the laptop.
+10. A folder's rounds never go down, and no freeze loses a number that `extend` has confirmed.
+11. More rounds never lose a failure, or turn it into a pass.
 
 ## Other rules
 
 - The required trials are each test alone, each pair, and all the tests together.
-- A failure is repeatable once the same trial has failed twice. A trial that has failed once is
-  tried again until it fails a second time, or has completed twice more.
+- A failure is repeatable once the same trial has failed twice, in whatever rounds.
+- A round is one full run of a trial, or two of a trial that has failed once. Only the runs since
+  its tests were last all in one failure count. A trial is to do until it has all its rounds, fails
+  repeatably or is skipped.
+- After the opening trial, the next is the one to do that has the fewest whole rounds. A tie goes to
+  the first in the report's table.
+- A `run` that's refused raises no rounds. A new list of tests keeps the folder's.
+- After a verdict, `extend` to a higher number waits half a second for another burn-in to end, and
+  is then refused, even if it would leave no trial to do. The folder's own number still succeeds.
+- `extend` is refused on a laptop that it sees to be a different one, even if the daemon couldn't.
+- If the disk fails `extend`, it exits with 2 and the trial carries on. The rounds stay as they
+  were, unless the new number may have reached the record. Then the daemon goes by it, unconfirmed.
+- An older folder keeps its verdict, even one that came from a stray quote or from an error that a
+  pipeline hid.
 - A laptop can't pass after a failure or an interruption, even one that never came back.
 - Any unfinished attempt is a possible freeze, even if only the daemon was killed.
 - It's also an interruption if the daemon can't run for 30 seconds during a trial, or if a test is
