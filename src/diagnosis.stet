@@ -8,12 +8,12 @@ import ./trials { Trial }
 // A trial that has failed this many times is a repeatable failure, and isn't tried again.
 const failures_to_be_sure = 2
 
-// A trial that has failed once is given up on, as not repeatable, after this many clean runs.
+// A trial that has failed once needs this many clean runs for each round.
 const clean_runs_after_failure = 2
 
 pub type Standing =
   | waiting    // It needs another attempt.
-  | completed  // It never failed, and has run its full time.
+  | completed  // It never failed, and has run its full time in every round.
   | unsteady   // It failed once, and wouldn't fail again.
   | blamed     // It failed repeatably, and no smaller part of it did.
   | skipped    // A smaller part of it is blamed, so running it would show nothing new.
@@ -36,13 +36,13 @@ pub fn standing(record: Record, trial: Trial) -> Standing {
     times_failed(record, trial) == 0 and has_completed(record, trial)
   }
 
-  // One failure is only let go after two more full runs.
+  // One failure is only let go after two more full runs for each round.
   claim if result is :unsteady {
     times_failed(record, trial) == 1 and every at, failure in record.attempts {
       if failure.trial == trial and failure.is_failure() {
         record.attempts[at + 1..].count(
           later => is_full_run_of(trial, later, record.plan.trial_time)
-        ) >= 2
+        ) >= 2 * record.rounds
       }
     }
   }
@@ -50,13 +50,16 @@ pub fn standing(record: Record, trial: Trial) -> Standing {
   failures = failure_count(record, trial)
   if has_repeatable_part(record, trial) { return :skipped }
   if failures >= failures_to_be_sure { return :blamed }
+  if fresh_clean_runs(record, trial) < record.rounds * runs_per_round(failures) { return :waiting }
+  if failures == 0 { :completed } else { :unsteady }
+}
 
-  clean_runs = fresh_clean_runs(record, trial)
-  if failures == 0 {
-    if clean_runs > 0 { :completed } else { :waiting }
-  } else {
-    if clean_runs >= clean_runs_after_failure { :unsteady } else { :waiting }
-  }
+fn runs_per_round(failures: Size) -> Int {
+  if failures == 0 { 1 } else { clean_runs_after_failure }
+}
+
+fn whole_rounds(record: Record, trial: Trial) -> Int {
+  fresh_clean_runs(record, trial) / runs_per_round(failure_count(record, trial))
 }
 
 fn failure_count(record: Record, trial: Trial) -> Size {
@@ -106,7 +109,8 @@ fn ran_in_full(record: Record, attempt: Attempt) -> Bool {
 }
 
 // The burn-in opens with every test at once, which is the quickest way to provoke a freeze. After
-// that, smaller trials go first, so a failure is narrowed down before it's repeated.
+// that, the trials that are furthest behind go first, and the smallest of those, so a failure is
+// narrowed down before it's repeated.
 pub fn next_trial(record: Record) -> Trial? {
   claim (result is none)
     == every trial in trials.required(record.plan) { standing(record, trial) is not :waiting }
@@ -114,12 +118,21 @@ pub fn next_trial(record: Record) -> Trial? {
     trials.required(record.plan).has(trial) and standing(record, trial) is :waiting
   }
 
-  required = trials.required(record.plan)
-  if record.has_results() {
-    required.first_where(trial => standing(record, trial) is :waiting)
-  } else {
-    required.last_where(trial => standing(record, trial) is :waiting)
+  // No trial gets ahead of another that's still to do.
+  claim if result is some(trial) and record.has_results() {
+    every other in waiting(record) { whole_rounds(record, trial) <= whole_rounds(record, other) }
   }
+
+  to_do = waiting(record)
+  if record.has_results() {
+    to_do.min_by(trial => whole_rounds(record, trial))
+  } else {
+    to_do.last()
+  }
+}
+
+fn waiting(record: Record) -> List<Trial> {
+  trials.required(record.plan).filter(trial => standing(record, trial) is :waiting)
 }
 
 pub fn blamed(record: Record) -> List<Trial> {
@@ -173,7 +186,8 @@ fn accounts_for(cause: Attempt, failure: Attempt) -> Bool {
 }
 
 pub fn verdict(record: Record) -> Verdict {
-  // A laptop passes exactly when it has completed every required trial, and nothing went wrong.
+  // A laptop passes exactly when it has completed every round of every required trial, and nothing
+  // went wrong.
   claim (result is :passed)
     == (is_unblemished(record)
       and every trial in trials.required(record.plan) { has_completed(record, trial) })
@@ -234,7 +248,8 @@ spec fn is_unblemished(record: Record) -> Bool {
 }
 
 spec fn has_completed(record: Record, trial: Trial) -> Bool {
-  any attempt in record.attempts { is_full_run_of(trial, attempt, record.plan.trial_time) }
+  record.attempts.count(attempt => is_full_run_of(trial, attempt, record.plan.trial_time))
+    >= record.rounds
 }
 
 spec fn is_full_run_of(trial: Trial, attempt: Attempt, full_time: Duration) -> Bool {

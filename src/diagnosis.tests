@@ -1,11 +1,18 @@
 import ./plan as plans
-import ./record { Outcome }
+import ./record { Outcome, Rounds }
 
 const full_run = Outcome.completed(1m)
 
 // Runs a whole burn-in. `laptop` is given the trial and the number of the attempt, from 0.
 fn burn_in(list: Str, laptop: fn(Trial, Int) -> Outcome) -> Record {
-  var record = Record.new(plans.parse(list, 1m))
+  carry_on(new_record(list), 1, laptop)
+}
+
+fn new_record(list: Str) -> Record { Record.new(plans.parse(list, 1m)) }
+
+// Runs a burn-in from where it is to its verdict, with this many rounds in all.
+fn carry_on(take record: Record, rounds: Rounds, laptop: fn(Trial, Int) -> Outcome) -> Record {
+  record.raise_rounds(rounds)
   while next_trial(record) is some(trial) {
     expect verdict(record) == :unfinished and record.attempts.size < 1000
     record.begin(trial, Moment.epoch())
@@ -123,4 +130,114 @@ test "however erratic the laptop, the burn-in ends, and only a clean one passes"
   expect (verdict(record) == :passed) == not has_failed
   expect (verdict(record) == :inconclusive) == (has_failed and blamed(record).is_empty())
   if verdict(record) == :inconclusive { expect not unexplained(record).is_empty() }
+}
+
+// Carries on with a laptop that freezes in these attempts, which are numbered from 1.
+fn with_freezes(record: Record, rounds: Rounds, freezes: [Int]) -> Record {
+  carry_on(record, rounds, (_, index) => freeze_if(freezes.has(index + 1)))
+}
+
+const two_tests = "a: x\nb: y"
+
+test "every trial has its first round before any has its second" {
+  record = with_freezes(new_record(two_tests), 2, [])
+  expect history(record) == "a + b, a alone, b alone, a alone, b alone, a + b"
+  expect verdict(record) == :passed
+}
+
+test "a freeze in the last round starts its tests' rounds again" {
+  record = with_freezes(new_record(two_tests), 2, [6])
+  expect history(record)
+    == "a + b, a alone, b alone, a alone, b alone, a + b!"
+      + ", a alone, b alone, a + b, a + b".repeat(2)
+  expect verdict(record) == :inconclusive
+}
+
+test "two failures are repeatable, whatever rounds they fall in" {
+  first = with_freezes(new_record(two_tests), 1, [1])
+  expect verdict(first) == :inconclusive and first.attempts.size == 5
+
+  record = with_freezes(first, 2, [8])
+  expect history(record)
+    == history(first) + ", a alone, b alone, a + b!, a alone, b alone, a alone, b alone"
+  expect verdict(record) == :failed and blamed(record) == [:pair("a", "b")]
+}
+
+test "another round can move the blame to a smaller trial" {
+  first = with_freezes(new_record(three_tests), 1, [1, 8])
+  expect blamed(first) == [:all_together] and first.attempts.size == 14
+
+  record = with_freezes(first, 2, [19, 23])
+  expect record.attempts.size == 28 and history(record).ends_with("b + c")
+  expect blamed(record) == [:pair("a", "c")] and standing(record, :all_together) == :skipped
+  expect verdict(record) == :failed and unexplained(record).is_empty()
+}
+
+// A plain model of the schedule, which keeps a tally for each trial as the attempts come in.
+data Tally { trial: Trial, failures: Int = 0, runs: Int = 0 }
+
+fn Tally.round_size(self) -> Int {
+  if @failures == 1 { 2 } else { 1 }
+}
+
+fn model_to_do(record: Record) -> List<Tally> {
+  var tallies = trials.required(record.plan).map(trial => Tally { trial })
+  for attempt in record.attempts {
+    for edit tally in tallies {
+      if tally.trial == attempt.trial and attempt.outcome is :completed(_) { tally.runs += 1 }
+      if not attempt.is_failure() { continue }
+      if tally.trial == attempt.trial { tally.failures += 1 }
+      if tally.trial.is_within(attempt.trial) { tally.runs = 0 }
+    }
+  }
+
+  tallies.filter(tally => {
+    tally.runs < record.rounds * tally.round_size()
+      and not tallies.any(part => part.failures >= 2 and part.trial.is_within(tally.trial))
+  })
+}
+
+fn model_next_trial(record: Record) -> Trial? {
+  if record.attempts.all(attempt => attempt.outcome is :stopped) { return :all_together }
+  to_do = model_to_do(record)
+  for round in 1..=record.rounds {
+    for tally in to_do {
+      if tally.runs < round * tally.round_size() { return tally.trial }
+    }
+  }
+
+  none
+}
+
+type Streak = Int where 1 <= it <= 12
+type Event = attempt(Luck) | clean_runs(Streak) | one_more_round
+type Events = List<Event> where it.size < 20
+
+test "the schedule matches a plain model, whenever the rounds are raised" (events: Events) {
+  var record = new_record(three_tests)
+  for event in events {
+    var outcomes = List<Outcome>()
+    match event {
+      :attempt(luck) => outcomes.push(luck.outcome)
+      :clean_runs(count) => outcomes.grow_by(count, full_run)
+      :one_more_round => record.raise_rounds(record.rounds + 1)
+    }
+
+    for outcome in outcomes {
+      expect next_trial(record) == model_next_trial(record)
+      trial = next_trial(record) else break
+      record.begin(trial, Moment.epoch())
+      record.finish(outcome)
+    }
+
+    to_do = model_to_do(record)
+    expect (verdict(record) == :unfinished) == not to_do.is_empty()
+  }
+}
+
+test "clean extra rounds change neither the verdict nor the blame" (luck: [Luck], rounds: Rounds) {
+  first = burn_in(three_tests, (_, number) => luck.get(number)?.outcome else full_run)
+  record = with_freezes(first, rounds, [])
+  expect verdict(record) == verdict(first)
+  expect blamed(record) == blamed(first) and unexplained(record) == unexplained(first)
 }

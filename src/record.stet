@@ -1,5 +1,5 @@
-// What the daemon remembers: the laptop, the plan, how each attempt at a trial ended, and what's
-// running now.
+// What the daemon remembers: the laptop, the plan and its rounds, how each attempt at a trial
+// ended, and what's running now.
 import json { Json }
 import time
 import ./laptop { Laptop }
@@ -43,29 +43,44 @@ pub fn Attempt.is_failure(self) -> Bool {
   @evidence() is :error | :interruption
 }
 
+// How many chances each trial gets to go wrong.
+pub type Rounds = Int where 1 <= it <= 20
+
 pub type Record {
   pub readonly laptop: Laptop = Laptop {},
   pub readonly plan: Plan,
+  pub readonly rounds: Rounds = 1,
   pub readonly attempts: List<Attempt> = [],
   pub readonly running: Running? = none,
 }
-  // What has been recorded is never changed or dropped.
+  // What has been recorded is never changed or dropped, and the rounds never go down.
   claim every method { @keeps(old self) }
 
 pub Record is Json { is_saved = true }
 
-pub fn Record.new(plan: Plan, laptop: Laptop = Laptop {}) -> Record { Record { laptop, plan } }
+pub fn Record.new(plan: Plan, laptop: Laptop = Laptop {}, rounds: Rounds = 1) -> Record {
+  Record { laptop, plan, rounds }
+}
 
-// Whether this record has the laptop, the plan and all the attempts of an earlier one.
+// Whether this record has the laptop, the plan, and all the rounds and attempts of an earlier one.
 pub spec fn Record.keeps(self, earlier: Record) -> Bool {
   @laptop == earlier.laptop
     and @plan == earlier.plan
+    and @rounds >= earlier.rounds
     and @attempts.size >= earlier.attempts.size
     and every i in 0..earlier.attempts.size { @attempts[i] == earlier.attempts[i] }
 }
 
 pub fn Record.has_results(self) -> Bool {
   @attempts.any(attempt => attempt.evidence() is not :nothing)
+}
+
+pub fn Record.raise_rounds(edit self, rounds: Rounds) {
+  proved require rounds >= @rounds
+  claim @rounds == rounds
+  claim @attempts == old @attempts and @running == old @running
+
+  @rounds = rounds
 }
 
 pub fn Record.begin(edit self, trial: Trial, now: Moment) {
