@@ -50,12 +50,29 @@ pub fn standing(record: Record, trial: Trial) -> Standing {
   failures = failure_count(record, trial)
   if has_repeatable_part(record, trial) { return :skipped }
   if failures >= failures_to_be_sure { return :blamed }
-  if fresh_clean_runs(record, trial) < record.rounds * runs_per_round(failures) { return :waiting }
+  if fresh_clean_runs(record, trial) < runs_needed(record, failures) { return :waiting }
   if failures == 0 { :completed } else { :unsteady }
 }
 
 fn runs_per_round(failures: Size) -> Int {
   if failures == 0 { 1 } else { clean_runs_after_failure }
+}
+
+fn runs_needed(record: Record, failures: Size) -> Int { record.rounds * runs_per_round(failures) }
+
+// The runs of a waiting trial that count, and those that it needs in all.
+pub data Progress { done: Size, needed: Int }
+
+pub fn progress(record: Record, trial: Trial) -> Progress {
+  Progress {
+    done: fresh_clean_runs(record, trial),
+    needed: runs_needed(record, failure_count(record, trial)),
+  }
+}
+
+// Counts the runs that are needed if nothing more fails, including one that's under way.
+pub fn runs_left(record: Record) -> Int {
+  waiting(record).map(trial => progress(record, trial)).sum(runs => runs.needed - runs.done)
 }
 
 fn whole_rounds(record: Record, trial: Trial) -> Int {

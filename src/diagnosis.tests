@@ -232,6 +232,7 @@ test "the schedule matches a plain model, whenever the rounds are raised" (event
 
     to_do = model_to_do(record)
     expect (verdict(record) == :unfinished) == not to_do.is_empty()
+    expect runs_left(record) == to_do.sum(tally => record.rounds * tally.round_size() - tally.runs)
   }
 }
 
@@ -240,4 +241,18 @@ test "clean extra rounds change neither the verdict nor the blame" (luck: [Luck]
   record = with_freezes(first, rounds, [])
   expect verdict(record) == verdict(first)
   expect blamed(record) == blamed(first) and unexplained(record) == unexplained(first)
+}
+
+test "the runs left are those that it then takes, if nothing more fails" (
+  luck: [Luck],
+  rounds: Rounds,
+) {
+  var record = new_record(three_tests)
+  record.raise_rounds(rounds)
+  for next in luck {
+    record.begin(next_trial(record) else break, Moment.epoch())
+    record.finish(next.outcome)
+  }
+
+  expect with_freezes(record, rounds, []).attempts.size == record.attempts.size + runs_left(record)
 }

@@ -1,9 +1,9 @@
 // Words the diagnosis for the volunteer.
 import time
 import unicode
-import ./diagnosis { Standing, Verdict }
+import ./diagnosis { Verdict }
 import ./record { Attempt, Obstacle, Outcome, Record }
-import ./trials
+import ./trials { Trial }
 
 // `is_live` says whether a daemon is working on this record. If none is, then an attempt that the
 // record calls running was cut off.
@@ -20,7 +20,8 @@ pub fn render(record: Record, is_live: Bool) -> Text {
     headline(verdict)
       + "\n"
       + activity(record, verdict, is_live)
-      + "Laptop: {record.laptop.title()}\n",
+      + "Laptop: {record.laptop.title()}\n"
+      + work_left(record, verdict, is_live),
     failures(record, "Repeatable failures", attempt => blamed.has(attempt.trial)),
     failures(record, "Failures that those account for", attempt => {
       not blamed.has(attempt.trial) and not unexplained.has(attempt)
@@ -52,6 +53,16 @@ fn activity(record: Record, verdict: Verdict, is_live: Bool) -> Text {
   } else {
     "The daemon isn't running. Start it again to carry on.\n"
   }
+}
+
+fn work_left(record: Record, verdict: Verdict, is_live: Bool) -> Text {
+  // A possible freeze changes what's left, once the next daemon has recorded it.
+  was_cut_off = record.running is not none and not is_live
+  if verdict is not :unfinished or was_cut_off { return "" }
+
+  runs = diagnosis.runs_left(record)
+  duration = time.format_duration(record.plan.trial_time * runs)
+  "Runs left: {runs}, taking {duration} if nothing more fails.\n"
 }
 
 // Lists the failed attempts that `belongs` picks.
@@ -89,11 +100,11 @@ fn failure_row(index: Size, attempt: Attempt) -> List<Text> {
 }
 
 fn trial_table(record: Record) -> Text {
-  rows: List<List<Text>> = trials.required(record.plan).map(trial => {
-    [trial.title(), copy describe_standing(diagnosis.standing(record, trial))]
-  })
+  rows: List<List<Text>> =
+    trials.required(record.plan).map(trial => { [trial.title(), describe_standing(record, trial)] })
 
-  section("Trials, {time.format_duration(record.plan.trial_time)} each", rows)
+  rounds = if record.rounds > 1 { ", {record.rounds} rounds" } else { "" }
+  section("Trials, {time.format_duration(record.plan.trial_time)} each{rounds}", rows)
 }
 
 fn section(heading: Str, rows: [List<Text>]) -> Text {
@@ -102,12 +113,18 @@ fn section(heading: Str, rows: [List<Text>]) -> Text {
   text
 }
 
-table describe_standing(standing: Standing) -> Str {
-  :waiting   => "to do"
-  :completed => "passed"
-  :unsteady  => "failed once, and not again"
-  :blamed    => "fails repeatably"
-  :skipped   => "skipped, since part of it fails"
+fn describe_standing(record: Record, trial: Trial) -> Text {
+  match diagnosis.standing(record, trial) {
+    :waiting if record.rounds > 1 => {
+      runs = diagnosis.progress(record, trial)
+      "to do, {runs.done} of {runs.needed} runs done"
+    }
+    :waiting => "to do"
+    :completed => "passed"
+    :unsteady => "failed once, and not again"
+    :blamed => "fails repeatably"
+    :skipped => "skipped, since part of it fails"
+  }
 }
 
 pub fn describe(outcome: Outcome) -> Text {

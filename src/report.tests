@@ -1,10 +1,11 @@
 import ./plan as plans
+import ./record { Rounds }
 
 const full_run = Outcome.completed(10m)
 
 // Makes a record of three tests. The attempts have these outcomes, and start an hour apart.
-fn after(outcomes: [Outcome]) -> Record {
-  var record = Record.new(plans.parse("cpu: x\ndisk: y\ngpu: z", 10m))
+fn after(outcomes: [Outcome], rounds: Rounds = 1) -> Record {
+  var record = Record.new(plans.parse("cpu: x\ndisk: y\ngpu: z", 10m), rounds: rounds)
   for index, outcome in outcomes {
     trial = diagnosis.next_trial(record) else break
     record.begin(trial, Moment.epoch() + 1h * index + 250ms)
@@ -82,4 +83,36 @@ test "a long record's report still lists every failure" {
   for index, attempt in record.attempts {
     expect text.count("  attempt {index + 1}  ") == if attempt.outcome is :slept { 0 } else { 1 }
   }
+}
+
+test "with more than one round, a report shows how far each trial has got" {
+  record = after([Outcome.interrupted] + List.filled(9, full_run), rounds: 2)
+  expect render(record, is_live: false) == """
+    UNFINISHED: there are trials still to run.
+    The daemon isn't running. Start it again to carry on.
+    Laptop: unknown unknown, serial unknown
+    Runs left: 7, taking 1h10m0s if nothing more fails.
+
+    Unexplained:
+      all together  attempt 1  1970-01-01T00:00:00Z  possible freeze
+
+    Trials, 10m0s each, 2 rounds:
+      cpu alone     passed
+      disk alone    to do, 1 of 2 runs done
+      gpu alone     to do, 1 of 2 runs done
+      cpu + disk    to do, 1 of 2 runs done
+      cpu + gpu     to do, 1 of 2 runs done
+      disk + gpu    to do, 1 of 2 runs done
+      all together  to do, 2 of 4 runs done
+
+    """
+}
+
+test "the runs left include the one under way, and are left out once it's cut off" {
+  var record = after([full_run])
+  record.begin(:alone("cpu"), Moment.epoch())
+  live = render(record, is_live: true)
+  expect live.lines()[3] == "Runs left: 6, taking 1h0m0s if nothing more fails."
+  expect live.contains("Trials, 10m0s each:\n  cpu alone     to do\n")
+  expect not render(record, is_live: false).contains("Runs left")
 }
