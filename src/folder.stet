@@ -164,12 +164,14 @@ pub fn Folder.resume(self, plan: Plan, laptop: Laptop) -> Record {
     }
   }
 
-  // Nothing is saved until the old record has been read, and none of its results is dropped.
+  // Nothing is saved until the old record has been read, and none of its results or rounds is
+  // dropped.
   claim before Folder.save(target, saved) {
     target == self
       and last Folder.load(source) returned loaded
       and source == self
       and carries_on(saved, loaded, plan)
+      and saved.rounds == (loaded?.rounds else 1)
   }
 
   claim Folder.save.calls.size <= 1
@@ -200,7 +202,7 @@ pub fn Folder.resume(self, plan: Plan, laptop: Laptop) -> Record {
       fail error.other("{@top.display()} has results for other tests or another --time")
     }
 
-    record = Record.new(plan, record.laptop)
+    record = Record.new(plan, record.laptop, record.rounds)
   }
 
   @release_room()

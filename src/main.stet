@@ -1,4 +1,4 @@
-// burnin run --folder FOLDER --tests FILE [--time DURATION]
+// burnin run --folder FOLDER --tests FILE [--time DURATION] [--rounds N]
 // burnin status --folder FOLDER
 // burnin stop --folder FOLDER
 import cli
@@ -11,10 +11,11 @@ import system
 import tasks
 import ./control { Reply, Shutdown, ShutdownState, Status }
 import ./daemon
+import ./extensions
 import ./folder { Folder }
 import ./laptop { Laptop }
 import ./plan { Plan, TrialTime }
-import ./record { Record }
+import ./record { Record, Rounds }
 import ./turns
 import ./workload
 
@@ -32,10 +33,14 @@ type Action =
 data RunOptions {
   tests: cli.File,        // the tests, with a line such as "cpu: stress-ng --cpu 0" for each
   time: TrialTime = 10m,  // how long each trial lasts
+  rounds: Rounds?,        // raise the folder's rounds to N. A new folder has one
 }
 
 Burnin is cli.Cli { folder as "--folder FOLDER", command as "COMMAND" }
-RunOptions is cli.Cli { tests as "--tests FILE", time as "--time DURATION" }
+
+RunOptions is cli.Cli {
+  tests as "--tests FILE", time as "--time DURATION", rounds as "--rounds N"
+}
 
 // There's no other way to start a test than the one that records it first. `can_parse` runs none.
 claim never uses programs except [daemon.attempt, workload.can_parse]
@@ -61,7 +66,7 @@ claim before Folder.save(target, now) {
 }
 
 // The first save is made by `resume`, which keeps what it found, once other daemons are locked out.
-claim never uses Folder.save except [Folder.resume, daemon.attempt]
+claim never uses Folder.save except [Folder.resume, daemon.attempt, extensions.raise]
 
 claim before Folder.resume(target, _, _) {
   any Folder.occupy(place) returned _ { place == target }
@@ -120,6 +125,15 @@ fn run(take folder: Folder, options: RunOptions) -> u8 {
   _lock = folder.occupy()
   var record = folder.resume(wanted, Laptop.identify())
   listener = net.listen_at(folder.socket())
+
+  // Only now, since a `run` that's refused raises nothing.
+  if options.rounds is some(rounds) {
+    if rounds < record.rounds {
+      Log.line("the folder has {record.rounds} rounds, so carrying on with those")
+    } else if rounds > record.rounds {
+      extensions.raise(folder, edit record, rounds)
+    }
+  }
 
   // Unlike `until_signal`, this doesn't let a second Ctrl-C end the program before the first is
   // recorded. Ctrl-Z stops the burn-in too, as it would otherwise leave the tests unwatched.

@@ -929,3 +929,143 @@ test "however daemons come and go, one works at a time, and an idle laptop takes
     }
   })
 }
+
+const pair_run = "run --folder burn --tests tests --time 2s"
+
+fn on_laptop_with_pair(scene: fn()) {
+  on_laptop(() => {
+    write_file("tests", "cpu: sleep 60\ngpu: sleep 60")
+    scene()
+  })
+}
+
+fn wait_for_attempt(number: Int) {
+  for _ in 0..200 {
+    wait(500ms)
+    if saved().running is not none and saved().attempts.size + 1 == number { return }
+  }
+
+  panic("attempt {number} never began")
+}
+
+// The laptop freezes, and then gives the command that it always gives at boot.
+fn freeze_in(attempt_number: Int) {
+  wait_for_attempt(attempt_number)
+  power_loss()
+  expect not ask_status().stdout.contains("Runs left")
+  _ = start_command(pair_run)
+}
+
+// Waits for the verdict, and lists the trials from that attempt on.
+fn trials_from(attempt_number: Int) -> Text {
+  wait(1m)
+  saved().attempts[attempt_number - 1..]
+    .map(attempt => attempt.trial.title().replace(" alone", ""))
+    .join(", ")
+}
+
+test "a sound laptop passes two rounds, and says what's left on the way" {
+  on_laptop_with_pair(() => {
+    _ = start_command("{pair_run} --rounds 2")
+    wait_for_attempt(2)
+    expect ask_status().stdout.ends_with("""
+      Laptop: unknown unknown, serial unknown
+      Runs left: 5, taking 10s if nothing more fails.
+
+      Trials, 2s each, 2 rounds:
+        cpu alone  to do, 0 of 2 runs done
+        gpu alone  to do, 0 of 2 runs done
+        cpu + gpu  to do, 1 of 2 runs done
+
+      """)
+
+    expect trials_from(1) == "cpu + gpu, cpu, gpu, cpu, gpu, cpu + gpu"
+    result = ask_status()
+    expect result.exit_code == 0 and result.stdout.contains("Trials, 2s each, 2 rounds:")
+    expect not result.stdout.contains("Runs left")
+  })
+}
+
+test "a folder remembers its rounds through a freeze" {
+  on_laptop_with_pair(() => {
+    _ = start_command("{pair_run} --rounds 2")
+    freeze_in(6)
+    wait_for_attempt(7)
+    lines = ask_status().stdout
+    expect lines.contains("cpu + gpu  to do, 0 of 4 runs done")
+    expect lines.contains("Runs left: 8, taking 16s if")
+    expect trials_from(7) == "cpu, gpu, cpu + gpu, cpu + gpu, cpu, gpu, cpu + gpu, cpu + gpu"
+    expect ask_status().exit_code == 3
+  })
+}
+
+test "run takes an inconclusive folder on to more rounds, where a second freeze fails it" {
+  on_laptop_with_pair(() => {
+    _ = start_command(pair_run)
+    freeze_in(1)
+    expect trials_from(2) == "cpu, gpu, cpu + gpu, cpu + gpu" and ask_status().exit_code == 3
+    expect ask_to_stop() == stopped
+
+    _ = start_command("{pair_run} --rounds 2")
+    freeze_in(8)
+    expect trials_from(6) == "cpu, gpu, cpu + gpu, cpu, gpu, cpu, gpu"
+    expect ask_status().exit_code == 1 and attempts_under("Repeatable failures") == [1, 8]
+  })
+}
+
+// The numbers of the attempts that the report lists under a heading.
+fn attempts_under(heading: Str) -> List<Int> {
+  text = ask_status().stdout
+  section = text.split_text("\n\n").first_where(part => part.starts_with(heading)) else return []
+  section.words().filter_map(word => word.to_int())
+}
+
+test "neither a lower number nor a new list of tests lowers the rounds" {
+  on_laptop_with_pair(() => {
+    _ = start_command("{pair_run} --rounds 3")
+    wait_for_attempt(1)
+    expect ask_to_stop() == stopped
+
+    if each(false, true) { write_file("tests", "memory: fill") }
+    option = each("", " --rounds 1", " --rounds 3")
+    process = start_command("{pair_run}{option}")
+    wait(1s)
+    expect saved().rounds == 3 and saved().running is not none
+    expect process.stderr().contains("the folder has 3 rounds") == (option == " --rounds 1")
+  })
+}
+
+test "a number of rounds that isn't from 1 to 20 is refused" {
+  on_laptop_with_pair(() => {
+    number = each("0", "21", "1.5", "-1", "two")
+    expect run_command("{pair_run} --rounds {number}").exit_code == 2 and not io.exists("burn")
+  })
+}
+
+test "a folder from before rounds has one, and a run that's refused raises nothing" {
+  on_laptop(() => {
+    write_file("tests", "cpu: spin")
+    older = """
+      \{"plan": \{"tests": [\{"name": "cpu", "command": "spin"}], "trial_time": 2},
+      "attempts": [\{"trial": \{"alone": "cpu"}, "started": "2027-01-04T10:00:00Z",
+      "outcome": \{"completed": 2.000871}}]}
+      """
+    write_file("burn/record.json", older)
+    expect run_command("run --folder burn --tests tests --rounds 3 --time 5s")
+      == refusal(`"burn" has results for other tests or another --time`)
+
+    _other_burn_in = turns.take_turn()
+    expect run_command("{pair_run} --rounds 3") == refusal(under_way)
+    expect read_file("burn/record.json") == older
+    expect ask_status() == CommandResult {
+      stdout: """
+        PASSED: every test and pairing ran its full time.
+        Laptop: unknown unknown, serial unknown
+
+        Trials, 2s each:
+          cpu alone  passed
+
+        """,
+    }
+  })
+}
