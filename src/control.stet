@@ -1,4 +1,5 @@
-// The daemon's Unix socket. A caller sends the line "status" or "stop", and gets a line of JSON.
+// The daemon's Unix socket. A caller sends the line "status", "stop" or "extend N", and gets a line
+// of JSON.
 import cores
 import error
 import json { Json }
@@ -9,13 +10,31 @@ import system
 import tasks
 import unix
 import ./diagnosis { Verdict }
+import ./extensions
 import ./folder { Folder }
-import ./record { Record }
+import ./record { Record, Rounds }
 import ./report
 
-pub type Request = status | stop
+pub type Request = status | stop | extend(Rounds)
 
-pub type Reply = status(Status) | stopped | error(Text)
+fn Request.line(self) -> Text {
+  match self {
+    :status => "status"
+    :stop => "stop"
+    :extend(rounds) => "extend {rounds}"
+  }
+}
+
+fn Request.parse(line: Str) -> Request? {
+  match line.cut(' ') {
+    ("status", none) => :status
+    ("stop", none) => :stop
+    ("extend", some(number)) => :extend(try Rounds.of(try number.to_int()))
+    else => none
+  }
+}
+
+pub type Reply = status(Status) | stopped | rounds(Rounds) | error(Text)
 pub data Status { verdict: Verdict, report: Text }
 
 pub Reply is Json
@@ -75,9 +94,7 @@ fn answer(caller: net.Conn, folder: Folder) {
   var lines = streams.LineReader.new(max_request_bytes)
   if not tasks.limit_waits(caller_time, () => caller.next_line(edit lines, true)) { return }
 
-  reply = carry_out(Request.from_name(lines.line().utf8_lossy()), folder) catch e {
-    Reply.error("{e}")
-  }
+  reply = carry_out(Request.parse(lines.line().utf8_lossy()), folder) catch e { Reply.error("{e}") }
 
   tasks.uncanceled(caller_time, () => caller.add(json.encode(reply) + "\n"))
 }
@@ -92,7 +109,8 @@ fn carry_out(request: Request?, folder: Folder) -> Reply {
   match request {
     some(:status) => status(folder)
     some(:stop) => stop()
-    none => :error("expected status or stop")
+    some(:extend(rounds)) => extend(rounds)
+    none => :error("expected status, stop or extend N, with N from 1 to 20")
   }
 }
 
@@ -113,6 +131,13 @@ fn stop() -> Reply {
   :error("the daemon has stopped, but couldn't record that")
 }
 
+fn extend(rounds: Rounds) -> Reply {
+  match extensions.ask(rounds) {
+    :confirmed => :rounds(rounds)
+    :refused(why) => :error(why)
+  }
+}
+
 // Returns none if no daemon is listening.
 pub fn ask(folder: Folder, request: Request) -> Reply? {
   tasks.limit_waits(reply_time, () => {
@@ -122,7 +147,7 @@ pub fn ask(folder: Folder, request: Request) -> Reply? {
       else => fail error.other("can't reach the daemon")
     }
 
-    daemon.add("{request.name}\n")
+    daemon.add("{request.line()}\n")
     var lines = streams.LineReader.new(system.no_limit)
     if not daemon.next_line(edit lines) { fail error.other("the daemon hung up") }
     json.decode<Reply>(lines.line())

@@ -5,6 +5,7 @@ import io
 import system
 import tasks
 import ./diagnosis
+import ./extensions
 import ./folder { Folder }
 import ./record { Record }
 import ./report
@@ -27,7 +28,12 @@ pub fn run_trials(folder: Folder, edit record: Record) {
 
     // A test wouldn't be running alone if part of an earlier one, from any folder, were still
     // there.
-    is_idle = workload.wait_until_idle(turns.tests_lock())
+    is_idle = tasks.cancel_when_with(
+      edit record,
+      () => workload.wait_until_idle(turns.tests_lock()),
+      (edit meanwhile) => extensions.serve(folder, edit meanwhile),
+    )
+
     if tasks.is_canceled() { return }
     if not is_idle {
       fail error.other("an earlier test won't end, so restart the laptop")
@@ -96,7 +102,13 @@ pub fn attempt(folder: Folder, edit record: Record, trial: Trial) {
   record.begin(trial, Clock.now())
   folder.save(record)
 
-  outcome = load.run(record.plan.trial_time)
+  trial_time = record.plan.trial_time
+  outcome = tasks.cancel_when_with(
+    edit record,
+    () => load.run(trial_time),
+    (edit meanwhile) => extensions.serve(folder, edit meanwhile),
+  )
+
   record.finish(outcome)
   folder.save(record) catch io.Error { reason: :full, .. } {
     // A test that's still running would take the room as soon as it was released.

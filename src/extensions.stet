@@ -1,10 +1,66 @@
-// Gives a folder more rounds.
+// Gives a folder more rounds. A caller's request goes to the task that has the record, so two saves
+// never overlap, and neither can undo the other.
+import error
+import io
+import server/mailbox
 import ./folder { Folder }
 import ./record { Record, Rounds }
+import ./turns
+
+pub type Answer = confirmed | refused(why: Text)
+
+pub shared port Extensions = mailbox.Mailbox<Rounds, Answer>
+
+pub fn ask(rounds: Rounds) -> Answer {
+  mailbox.call(Extensions, rounds) catch error.Error(_) {
+    :refused("the daemon is stopping, so use run --rounds {rounds}")
+  }
+}
+
+// Answers requests while the burn-in is under way, until the task is canceled.
+pub fn serve(folder: Folder, edit record: Record) {
+  while mailbox.receive(Extensions) is some((ticket, rounds)) {
+    Extensions.reply(ticket, answer(folder, edit record, rounds))
+  }
+}
+
+// Answers requests after the verdict, until one raises the rounds. Returns the laptop's turn for
+// those, or none if the task is canceled first.
+pub fn wait_for_more(folder: Folder, edit record: Record) -> io.Lock? {
+  finished_rounds = record.rounds
+  while mailbox.receive(Extensions) is some((ticket, rounds)) {
+    var turn: io.Lock? = none
+    if rounds > finished_rounds {
+      turn = turns.take_turn() catch e {
+        Extensions.reply(ticket, :refused("{e}"))
+        continue
+      }
+    }
+
+    Extensions.reply(ticket, answer(folder, edit record, rounds))
+    if record.rounds > finished_rounds { return turn }
+  }
+
+  none
+}
+
+fn answer(folder: Folder, edit record: Record, rounds: Rounds) -> Answer {
+  if rounds < record.rounds {
+    return :refused("the folder has {record.rounds} rounds, and they can't be lowered")
+  }
+
+  if rounds > record.rounds {
+    raise(folder, edit record, rounds) catch e { return :refused("{e}") }
+  }
+
+  :confirmed
+}
 
 pub fn raise(folder: Folder, edit record: Record, rounds: Rounds) {
   proved require rounds >= record.rounds
 
-  record.raise_rounds(rounds)
-  folder.save(record)
+  var raised = record
+  raised.raise_rounds(rounds)
+  folder.save(raised)
+  record = raised
 }

@@ -59,6 +59,10 @@ pub fn Folder.lost_error(self) -> error.Error {
   error.other("{@top.display()} was moved, removed or emptied while the daemon was using it")
 }
 
+pub fn Folder.foreign_error(self) -> error.Error {
+  error.other("{@top.display()} belongs to another laptop")
+}
+
 // Does the work, even in a canceled task, unless the folder is no longer this daemon's. Another one
 // may have a folder of its own at that path by now.
 fn Folder.change(self, work: fn() fails io.Error) {
@@ -187,9 +191,7 @@ pub fn Folder.resume(self, plan: Plan, laptop: Laptop) -> Record {
   }
 
   var record = @load() else Record.new(plan, laptop)
-  if record.laptop.differs_from(laptop) {
-    fail error.other("{@top.display()} belongs to another laptop")
-  }
+  if record.laptop.differs_from(laptop) { fail @foreign_error() }
 
   if record.running is some(running) {
     Log.line(system.unquoted_line("{running.trial.title()} never finished: a possible freeze"))

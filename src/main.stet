@@ -1,5 +1,6 @@
 // burnin run --folder FOLDER --tests FILE [--time DURATION] [--rounds N]
 // burnin status --folder FOLDER
+// burnin extend --folder FOLDER --rounds N
 // burnin stop --folder FOLDER
 import cli
 import error
@@ -9,9 +10,10 @@ import net
 import sockets
 import system
 import tasks
+import server/mailbox
 import ./control { Reply, Shutdown, ShutdownState, Status }
 import ./daemon
-import ./extensions
+import ./extensions { Extensions }
 import ./folder { Folder }
 import ./laptop { Laptop }
 import ./plan { Plan, TrialTime }
@@ -26,9 +28,10 @@ data Burnin {
 }
 
 type Action =
-  | run(RunOptions)  // be the daemon: begin the burn-in, or carry on with it
-  | status           // print the report so far
-  | stop             // stop the daemon, without that counting as a freeze
+  | run(RunOptions)        // be the daemon: begin the burn-in, or carry on with it
+  | status                 // print the report so far
+  | extend(ExtendOptions)  // ask the running daemon for more rounds
+  | stop                   // stop the daemon, without that counting as a freeze
 
 data RunOptions {
   tests: cli.File,        // the tests, with a line such as "cpu: stress-ng --cpu 0" for each
@@ -36,11 +39,17 @@ data RunOptions {
   rounds: Rounds?,        // raise the folder's rounds to N. A new folder has one
 }
 
+data ExtendOptions {
+  rounds: Rounds,  // how many rounds there should be in all
+}
+
 Burnin is cli.Cli { folder as "--folder FOLDER", command as "COMMAND" }
 
 RunOptions is cli.Cli {
   tests as "--tests FILE", time as "--time DURATION", rounds as "--rounds N"
 }
+
+ExtendOptions is cli.Cli { rounds as "--rounds N" }
 
 // There's no other way to start a test than the one that records it first. `can_parse` runs none.
 claim never uses programs except [daemon.attempt, workload.can_parse]
@@ -138,7 +147,7 @@ fn run(take folder: Folder, options: RunOptions) -> u8 {
   // Unlike `until_signal`, this doesn't let a second Ctrl-C end the program before the first is
   // recorded. Ctrl-Z stops the burn-in too, as it would otherwise leave the tests unwatched.
   sockets.receive_signals([:term, :int, :hup, :quit, :tstp], signals => {
-    with Shutdown = ShutdownState.new() {
+    with Shutdown = ShutdownState.new(), Extensions = mailbox.new() {
       tasks.cancel_when(
         () => work_until_stopped(folder, edit record, edit turn, signals),
         () => control.serve(listener, folder),
@@ -159,9 +168,13 @@ fn work_until_stopped(
   tasks.cancel_when_with(
     edit is_folder_lost,
     () => {
-      daemon.run_trials(folder, edit record)
-      turn = none               // Another folder's burn-in may begin now.
-      _ = tasks.sleep(forever)  // The daemon stays, for the volunteer to ask for its verdict.
+      while turn is not none {
+        daemon.run_trials(folder, edit record)
+        turn = none  // Another folder's burn-in may begin now.
+
+        // The daemon stays, for the volunteer to ask for its verdict or for more rounds.
+        turn = extensions.wait_for_more(folder, edit record)
+      }
     },
     (edit is_lost) => {
       is_lost =
@@ -197,6 +210,19 @@ fn status(folder: Folder) -> u8 {
   found.verdict.exit_code
 }
 
+fn extend(folder: Folder, rounds: Rounds) -> u8 {
+  // As with `status`, the daemon's user may not be able to read the serial number.
+  if folder.load() is some(record) and record.laptop.differs_from(Laptop.identify()) {
+    fail folder.foreign_error()
+  }
+
+  reply = control.ask(folder, :extend(rounds))
+    else fail error.other("the daemon isn't running, so use run --rounds {rounds}")
+  if reply != :rounds(rounds) { fail unexpected(reply) }
+  Console.print("Rounds: {rounds}.")
+  0
+}
+
 fn stop(folder: Folder) -> u8 {
   reply = control.ask(folder, :stop) else fail error.other("the daemon isn't running")
   if reply is not :stopped { fail unexpected(reply) }
@@ -218,6 +244,7 @@ fn main() -> u8 {
   match burnin.command {
     :run(options) => run(here, options)
     :status => status(here)
+    :extend(options) => extend(here, options.rounds)
     :stop => stop(here)
   } catch e {
     io.report(error_exit_code, "burnin: {e}")

@@ -428,6 +428,8 @@ test "several callers can ask at once, and a stop is on the disk before it's con
   })
 }
 
+const puzzled_reply = `{"error":"expected status, stop or extend N, with N from 1 to 20"}` + "\n"
+
 test "a caller that stalls or talks nonsense doesn't hold up the others" {
   on_laptop(() => {
     _ = start_command(run_line)
@@ -435,7 +437,7 @@ test "a caller that stalls or talks nonsense doesn't hold up the others" {
     silent = net.connect_at("burn/control.sock")
     confused = net.connect_at("burn/control.sock")
     confused.add("hello\n")
-    expect confused.next()?.utf8() == `{"error":"expected status or stop"}` + "\n"
+    expect confused.next()?.utf8() == puzzled_reply
     expect ask_status().exit_code == 4
     expect silent.next() is none
     expect ask_to_stop() == stopped
@@ -810,7 +812,7 @@ test "a freeze is still recorded when the folder comes back from another laptop"
   })
 }
 
-test "status tells two laptops apart even if the running daemon couldn't" {
+test "status and extend tell two laptops apart even if the running daemon couldn't" {
   on_laptop(() => {
     move_to(first_laptop)
     _ = start_command(run_line)
@@ -822,6 +824,7 @@ test "status tells two laptops apart even if the running daemon couldn't" {
     main_host().edit_disk(disk => { disk.denied = [] })
     expect process.exit_code() is none
     expect ask_status().exit_code == 2 and ask_status().stdout.starts_with(foreign_notice)
+    expect ask_for(2) == refusal(`"burn" belongs to another laptop`) and saved().rounds == 1
   })
 }
 
@@ -1005,6 +1008,7 @@ test "run takes an inconclusive folder on to more rounds, where a second freeze 
     freeze_in(1)
     expect trials_from(2) == "cpu, gpu, cpu + gpu, cpu + gpu" and ask_status().exit_code == 3
     expect ask_to_stop() == stopped
+    expect ask_for(2) == refusal("the daemon isn't running, so use run --rounds 2")
 
     _ = start_command("{pair_run} --rounds 2")
     freeze_in(8)
@@ -1035,10 +1039,22 @@ test "neither a lower number nor a new list of tests lowers the rounds" {
   })
 }
 
+fn send_line(line: Str) -> Text? {
+  connection = net.connect_at("burn/control.sock")
+  connection.add("{line}\n")
+  connection.next()?.into_text()
+}
+
 test "a number of rounds that isn't from 1 to 20 is refused" {
   on_laptop_with_pair(() => {
     number = each("0", "21", "1.5", "-1", "two")
     expect run_command("{pair_run} --rounds {number}").exit_code == 2 and not io.exists("burn")
+
+    _ = start_command(pair_run)
+    wait_for_attempt(1)
+    expect run_command("extend --folder burn --rounds {number}").exit_code == 2
+    expect send_line("extend {number}") == puzzled_reply and saved().rounds == 1
+    expect send_line("extend 20") == `{"rounds":20}` + "\n" and saved().rounds == 20
   })
 }
 
@@ -1067,5 +1083,139 @@ test "a folder from before rounds has one, and a run that's refused raises nothi
 
         """,
     }
+  })
+}
+
+fn ask_for(rounds: Int) -> CommandResult { run_command("extend --folder burn --rounds {rounds}") }
+fn confirmed(rounds: Int) -> CommandResult { CommandResult { stdout: "Rounds: {rounds}.\n" } }
+
+test "extend puts a daemon that has passed back to work" {
+  on_laptop_with_pair(() => {
+    _ = start_command(pair_run)
+    expect trials_from(1) == "cpu + gpu, cpu, gpu" and ask_status().exit_code == 0
+    expect ask_for(2) == confirmed(2) and ask_status().exit_code == 4
+    expect trials_from(4) == "cpu, gpu, cpu + gpu" and ask_status().exit_code == 0
+
+    before = saved()
+    expect ask_for(2) == confirmed(2)
+    expect ask_for(1) == refusal("the folder has 2 rounds, and they can't be lowered")
+    wait(10s)
+    expect saved() == before and commands_started().size == 8
+  })
+}
+
+test "extend narrows down a failure of all the tests together" {
+  on_laptop(() => {
+    write_file("tests", "cpu: spin\nmem: fill\ngpu: draw")
+    _ = start_command(pair_run)
+    for number in [1, 8] { freeze_in(number) }
+    expect trials_from(14) == "mem + gpu" and ask_status().exit_code == 1
+    expect diagnosis.blamed(saved()) == [:all_together]
+
+    expect ask_for(2) == confirmed(2) and ask_status().exit_code == 4
+    for number in [19, 23] { freeze_in(number) }
+    expect trials_from(28) == "mem + gpu" and ask_status().exit_code == 1
+    expect diagnosis.blamed(saved()) == [:pair("cpu", "gpu")]
+    expect ask_status().stdout.contains("all together  skipped")
+    expect attempts_under("Repeatable failures") == [19, 23]
+    expect attempts_under("Failures that those account for") == [1, 8]
+  })
+}
+
+test "extend leaves a trial undisturbed, and its number outlasts a freeze in that trial" {
+  on_laptop_with_pair(() => {
+    longer_run = "run --folder burn --tests tests --time 10s"
+    _ = start_command(longer_run)
+    wait(3s)
+    expect ask_for(3) == confirmed(3)
+    wait(6s)
+    expect Exec.signals.is_empty() and commands_started().size == 2
+
+    if each(true, false) {
+      power_loss()
+      process = start_command("{longer_run} --rounds 2")
+      wait(1s)
+      expect process.stderr().contains("the folder has 3 rounds") and outcomes() == [:interrupted]
+    } else {
+      wait(2s)
+      expect outcomes() == [:completed(10s)]
+    }
+
+    expect saved().rounds == 3 and saved().running?.trial == :alone("cpu")
+  })
+}
+
+test "extend takes its turn with other burn-ins" {
+  on_laptop_with_pair(() => {
+    _ = start_command(pair_run)
+    wait(10s)
+    passed = ask_status()
+    _ = start_command("run --folder two --tests tests --time 2s")
+    wait(1s)
+    expect ask_for(2) == refusal(under_way) and ask_for(1) == confirmed(1)
+    expect passed.exit_code == 0 and ask_status() == passed
+
+    wait(10s)
+    expect ask_for(2) == confirmed(2)
+    third_run = "run --folder three --tests tests"
+    expect run_command(third_run) == refusal(under_way)
+
+    wait(10s)
+    third = start_command(third_run)
+    expect third.wait_for_exit(5s) is none
+  })
+}
+
+test "extend is answered while the daemon waits for an earlier test to go" {
+  on_laptop_with_pair(() => {
+    _earlier_test = io.lock(turns.tests_lock(), shared: true)
+    _ = start_command(pair_run)
+    wait(1s)
+    expect ask_for(2) == confirmed(2) and saved().rounds == 2 and commands_started().is_empty()
+  })
+}
+
+test "a failure with no trial left to do stands, and the laptop stays free" {
+  on_laptop(() => {
+    write_file("tests", "cpu: spin")
+    _ = start_command(pair_run)
+    for number in [1, 2] { freeze_in(number) }
+    wait(1s)
+    expect ask_for(5) == confirmed(5) and ask_status().exit_code == 1
+    expect start_command("run --folder two --tests tests").wait_for_exit(5s) is none
+  })
+}
+
+test "several callers can extend and stop at once, and the highest number confirmed is kept" {
+  on_laptop_with_pair(() => {
+    process = start_command(pair_run)
+
+    // In a trial, as one ends, as the last one ends, and after the verdict.
+    wait(each(1s, 2s, 6s, 10s))
+    (results, stop) = simulate(only: [], () => {
+      tasks.all(() => tasks.map([3, 4, 2], rounds => (rounds, ask_for(rounds))), ask_to_stop)
+    })
+
+    expect stop == stopped and process.wait_for_exit(1s) == 0
+    power_loss()
+    expect saved().running is none and not saved().attempts.any(attempt => attempt.is_failure())
+    for (rounds, result) in results {
+      expect if result == confirmed(rounds) {
+        saved().rounds >= rounds
+      } else {
+        result.exit_code == 2
+      }
+    }
+  })
+}
+
+test "callers who extend at once get the highest number, and no attempt is lost" {
+  on_laptop_with_pair(() => {
+    _ = start_command(pair_run)
+    wait(each(1s, 2s, 6s, 10s))
+    results = simulate(only: [], () => tasks.map([2, 3, 2], rounds => ask_for(rounds)))
+    expect results[1] == confirmed(3)
+    wait(20s)
+    expect ask_status().exit_code == 0 and outcomes().size == 9 and commands_started().size == 12
   })
 }
