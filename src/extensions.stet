@@ -1,7 +1,9 @@
 // Gives a folder more rounds. A caller's request goes to the task that has the record, so two saves
 // never overlap, and neither can undo the other.
+import cores
 import error
 import io
+import tasks
 import server/mailbox
 import ./folder { Folder }
 import ./record { Record, Rounds }
@@ -49,18 +51,29 @@ fn answer(folder: Folder, edit record: Record, rounds: Rounds) -> Answer {
     return :refused("the folder has {record.rounds} rounds, and they can't be lowered")
   }
 
-  if rounds > record.rounds {
-    raise(folder, edit record, rounds) catch e { return :refused("{e}") }
-  }
-
+  raise(folder, edit record, rounds) catch e { return :refused("{e}") }
   :confirmed
 }
 
+// Once this returns, the number is on the disk.
 pub fn raise(folder: Folder, edit record: Record, rounds: Rounds) {
   proved require rounds >= record.rounds
 
+  // A save can fail with its file already in place, so even the folder's own number is synced.
+  if rounds == record.rounds and folder.holds(record) { return folder.sync() }
+
   var raised = record
   raised.raise_rounds(rounds)
-  folder.save(raised)
+  save_without_blocking(folder, raised) catch e {
+    // If the new number is in the file after all, the next save mustn't lower it.
+    if not folder.holds(record) { record = raised }
+    fail e
+  }
+
   record = raised
+}
+
+// The tests may have made the disk slow, and the stopwatch would take a long wait for a freeze.
+fn save_without_blocking(folder: Folder, record: Record) {
+  tasks.uncanceled(forever, () => cores.without_blocking(() => folder.save(record)))
 }

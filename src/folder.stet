@@ -113,6 +113,19 @@ pub fn Folder.save(self, record: Record) {
   @change(() => io.save(@record_file(), encode(record)))
 }
 
+// Whether the file is seen to have this very record.
+pub fn Folder.holds(self, record: Record) -> Bool {
+  tasks.uncanceled(forever, () => @load() == record) catch _ { false }
+}
+
+// Makes the record that's in place outlast a freeze. Its contents were synced before it got there.
+pub fn Folder.sync(self) {
+  claim if succeeds { io.sync_parent returned _ }
+  claim before io.sync_parent(path) { path == @record_file() }
+
+  @change(() => io.sync_parent(@record_file()))
+}
+
 fn encode(record: Record) -> Text {
   claim is_saved_form(result, record)
 

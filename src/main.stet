@@ -62,6 +62,7 @@ claim never uses io.remove except [Folder.release_room]
 claim never uses files except [
   files.read,
   io.save,
+  io.sync_parent,
   io.remove,
   io.lock,
   io.make_folders,
@@ -139,7 +140,7 @@ fn run(take folder: Folder, options: RunOptions) -> u8 {
   if options.rounds is some(rounds) {
     if rounds < record.rounds {
       Log.line("the folder has {record.rounds} rounds, so carrying on with those")
-    } else if rounds > record.rounds {
+    } else {
       extensions.raise(folder, edit record, rounds)
     }
   }

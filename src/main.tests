@@ -1219,3 +1219,53 @@ test "callers who extend at once get the highest number, and no attempt is lost"
     expect ask_status().exit_code == 0 and outcomes().size == 9 and commands_started().size == 12
   })
 }
+
+test "a full disk refuses more rounds, and the trial carries on" {
+  on_laptop(() => {
+    _ = start_command(run_line)
+    wait(10s)
+    fill_disk()
+    expect ask_for(2).exit_code == 2 and ask_for(1) == confirmed(1)
+    wait(1m)
+    expect outcomes() == [:completed(1m)] and saved().rounds == 1
+  })
+}
+
+test "a number that a failed save left in the record isn't lowered, or confirmed too soon" {
+  on_laptop_with_pair(() => {
+    process = start_command(pair_run)
+    had_verdict = each(false, true)
+    wait(if had_verdict { 10s } else { 1s })
+
+    // The new file is synced and put in place, and then its name can't be synced.
+    set_disk_fault(:error_after(1))
+    expect ask_for(2).exit_code == 2 and saved().rounds == 2
+    expect ask_for(2).exit_code == 2
+    set_disk_fault(:ok)
+
+    // A daemon that went back to work couldn't record its next trial, and so has ended.
+    if had_verdict {
+      expect process.exit_code() == 2
+      _ = start_command(pair_run)
+    }
+
+    wait(20s)
+    expect saved().rounds == 2 and outcomes().size == 6
+  })
+}
+
+test "whatever fails, the rounds never go down, and a confirmed number outlasts a freeze" {
+  on_laptop_with_pair(() => {
+    _ = start_command(pair_run)
+    wait(each(1s, 10s))
+    results = simulate(() => [ask_for(3), ask_for(3)])
+    if each(true, false) {
+      seen = saved().rounds
+      wait(3s)
+      expect saved().rounds >= seen
+    }
+
+    power_loss()
+    if results.has(confirmed(3)) { expect saved().rounds == 3 }
+  })
+}
