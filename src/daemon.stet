@@ -7,7 +7,7 @@ import tasks
 import ./diagnosis
 import ./extensions
 import ./folder { Folder }
-import ./record { Record }
+import ./record { Outcome, Record }
 import ./report
 import ./trials { Trial }
 import ./turns
@@ -23,7 +23,7 @@ pub fn run_trials(folder: Folder, edit record: Record) {
       and after attempt(_, _, _) returned _ { workload.wait_until_idle returned true }
   }
 
-  while diagnosis.next_trial(record) is some(trial) {
+  while diagnosis.has_trial_to_do(record) {
     invariant every Folder.save(place, saved) returned _ { place == folder and record.keeps(saved) }
 
     // A test wouldn't be running alone if part of an earlier one, from any folder, were still
@@ -39,6 +39,7 @@ pub fn run_trials(folder: Folder, edit record: Record) {
       fail error.other("an earlier test won't end, so restart the laptop")
     }
 
+    trial = diagnosis.next_trial(record) else panic("more rounds never finish a trial")
     attempt(folder, edit record, trial)
   }
 
@@ -46,9 +47,9 @@ pub fn run_trials(folder: Folder, edit record: Record) {
 }
 
 pub fn attempt(folder: Folder, edit record: Record, trial: Trial) {
-  // Whenever a program is started, the latest save has succeeded, and says that this trial is
-  // running.
-  claim before exec.start(_, _) {
+  // No program is started until the latest save has succeeded, and says that this trial is running.
+  claim never uses exec.start except [run_tests]
+  claim before run_tests(_, _, _) {
     last Folder.save(_, saved) returned _
       and saved.running is some(running)
       and running.trial == trial
@@ -75,13 +76,13 @@ pub fn attempt(folder: Folder, edit record: Record, trial: Trial) {
 
   // Even if the daemon ends with an error, no save drops the trial or gives it another outcome.
   claim before Folder.save(_, saved) {
-    if Workload.run called {
-      last Workload.run returned ended
-        and saved.running is none
-        and saved.attempts.last()?.outcome == ended
-    } else {
-      saved.running?.trial == trial
-    }
+    saved.running?.trial == trial or any run_tests returned ended { ends_with(saved, ended) }
+  }
+
+  claim run_tests.calls.size <= 1
+  claim after run_tests returned ended {
+    (every Folder.save(_, saved) returned _ { ends_with(saved, ended) })
+      and (every Folder.save(_, saved) failed _ { ends_with(saved, ended) })
   }
 
   // The record gains this attempt, and loses nothing.
@@ -102,13 +103,7 @@ pub fn attempt(folder: Folder, edit record: Record, trial: Trial) {
   record.begin(trial, Clock.now())
   folder.save(record)
 
-  trial_time = record.plan.trial_time
-  outcome = tasks.cancel_when_with(
-    edit record,
-    () => load.run(trial_time),
-    (edit meanwhile) => extensions.serve(folder, edit meanwhile),
-  )
-
+  outcome = run_tests(folder, edit record, edit load)
   record.finish(outcome)
   folder.save(record) catch io.Error { reason: :full, .. } {
     // A test that's still running would take the room as soon as it was released.
@@ -123,6 +118,22 @@ pub fn attempt(folder: Folder, edit record: Record, trial: Trial) {
 
   // Trying again would only go wrong in the same way.
   if outcome is :not_run(_, _) { fail error.other("can't go on until that is mended") }
+}
+
+// The rounds may be raised meanwhile.
+fn run_tests(folder: Folder, edit record: Record, edit load: Workload) -> Outcome {
+  claim if succeeds { last Workload.run returned ended and result == ended }
+
+  trial_time = record.plan.trial_time
+  tasks.cancel_when_with(
+    edit record,
+    () => load.run(trial_time),
+    (edit meanwhile) => extensions.serve(folder, edit meanwhile),
+  )
+}
+
+spec fn ends_with(record: Record, outcome: Outcome) -> Bool {
+  record.running is none and record.attempts.last()?.outcome == outcome
 }
 
 fn log(number: Int, trial: Trial, news: Str) {

@@ -148,6 +148,10 @@ pub fn next_trial(record: Record) -> Trial? {
   }
 }
 
+pub fn has_trial_to_do(record: Record) -> Bool {
+  trials.required(record.plan).any(trial => standing(record, trial) is :waiting)
+}
+
 fn waiting(record: Record) -> List<Trial> {
   trials.required(record.plan).filter(trial => standing(record, trial) is :waiting)
 }
@@ -235,10 +239,16 @@ pub fn verdict(record: Record) -> Verdict {
     every attempt in record.attempts { times_failed(record, attempt.trial) < 2 }
   }
 
-  if record.running is not none or next_trial(record) is not none { return :unfinished }
+  if record.running is not none or has_trial_to_do(record) { return :unfinished }
   if not record.attempts.any(attempt => attempt.is_failure()) { return :passed }
   proof repeated_failures_have_a_culprit(record)
   if blamed(record).is_empty() { :inconclusive } else { :failed }
+}
+
+// No number of rounds or of later attempts makes up for a failure.
+pub proof fn a_failure_never_becomes_a_pass(earlier: Record, later: Record) {
+  require later.keeps(earlier), any attempt in earlier.attempts { attempt.is_failure() }
+  claim verdict(later) is not :passed
 }
 
 spec fn times_failed(record: Record, trial: Trial) -> Int {

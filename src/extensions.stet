@@ -21,7 +21,17 @@ pub fn ask(rounds: Rounds) -> Answer {
 
 // Answers requests while the burn-in is under way, until the task is canceled.
 pub fn serve(folder: Folder, edit record: Record) {
+  claim only_gains_rounds(record, old record)
+  claim before Folder.save(place, saved) {
+    place == folder and only_gains_rounds(saved, old record)
+  }
+
+  claim every Folder.save(place, saved) returned _ { place == folder and record.keeps(saved) }
+
   while mailbox.receive(Extensions) is some((ticket, rounds)) {
+    invariant only_gains_rounds(record, old record)
+    invariant every Folder.save(place, saved) returned _ { place == folder and record.keeps(saved) }
+
     Extensions.reply(ticket, answer(folder, edit record, rounds))
   }
 }
@@ -29,8 +39,19 @@ pub fn serve(folder: Folder, edit record: Record) {
 // Answers requests after the verdict, until one raises the rounds. Returns the laptop's turn for
 // those, or none if the task is canceled first.
 pub fn wait_for_more(folder: Folder, edit record: Record) -> io.Lock? {
+  claim only_gains_rounds(record, old record)
+  claim (result is not none) == (record.rounds > (old record).rounds)
+
+  // Nothing is raised while another burn-in is under way.
+  claim before raise(_, so_far, rounds) {
+    rounds == so_far.rounds or last turns.take_turn returned _
+  }
+
   finished_rounds = record.rounds
   while mailbox.receive(Extensions) is some((ticket, rounds)) {
+    invariant only_gains_rounds(record, old record)
+    invariant every Folder.save(place, saved) returned _ { place == folder and record.keeps(saved) }
+
     var turn: io.Lock? = none
     if rounds > finished_rounds {
       turn = turns.take_turn() catch e {
@@ -47,6 +68,8 @@ pub fn wait_for_more(folder: Folder, edit record: Record) -> io.Lock? {
 }
 
 fn answer(folder: Folder, edit record: Record, rounds: Rounds) -> Answer {
+  claim if result is :confirmed { record.rounds == rounds and is_on_disk(folder, record) }
+
   if rounds < record.rounds {
     return :refused("the folder has {record.rounds} rounds, and they can't be lowered")
   }
@@ -55,9 +78,15 @@ fn answer(folder: Folder, edit record: Record, rounds: Rounds) -> Answer {
   :confirmed
 }
 
-// Once this returns, the number is on the disk.
 pub fn raise(folder: Folder, edit record: Record, rounds: Rounds) {
   proved require rounds >= record.rounds
+  claim if succeeds { record.rounds == rounds and is_on_disk(folder, record) }
+  claim only_gains_rounds(record, old record)
+  claim before Folder.save(place, saved) {
+    place == folder and only_gains_rounds(saved, old record)
+  }
+
+  claim every Folder.save(place, saved) returned _ { place == folder and record.keeps(saved) }
 
   // A save can fail with its file already in place, so even the folder's own number is synced.
   if rounds == record.rounds and folder.holds(record) { return folder.sync() }
@@ -75,5 +104,18 @@ pub fn raise(folder: Folder, edit record: Record, rounds: Rounds) {
 
 // The tests may have made the disk slow, and the stopwatch would take a long wait for a freeze.
 fn save_without_blocking(folder: Folder, record: Record) {
-  tasks.uncanceled(forever, () => cores.without_blocking(() => folder.save(record)))
+  tasks.uncanceled(forever, () => {
+    cores.without_blocking(() => folder.save(record)) catch cores.Interrupted(_) {
+      panic("this save has no time limit, and can't be canceled")
+    }
+  })
+}
+
+spec fn only_gains_rounds(later: Record, earlier: Record) -> Bool {
+  later.keeps(earlier) and later.attempts == earlier.attempts and later.running == earlier.running
+}
+
+spec fn is_on_disk(folder: Folder, record: Record) -> Bool {
+  Folder.save(folder, record) returned _
+    or (Folder.holds(folder, record) returned true and Folder.sync(folder) returned _)
 }

@@ -115,6 +115,10 @@ pub fn Folder.save(self, record: Record) {
 
 // Whether the file is seen to have this very record.
 pub fn Folder.holds(self, record: Record) -> Bool {
+  claim if result {
+    any Folder.load(source) returned found { source == self and found == record }
+  }
+
   tasks.uncanceled(forever, () => @load() == record) catch _ { false }
 }
 

@@ -212,6 +212,11 @@ fn status(folder: Folder) -> u8 {
 }
 
 fn extend(folder: Folder, rounds: Rounds) -> u8 {
+  // It only succeeds once the daemon has confirmed that very number.
+  claim if succeeds {
+    last control.ask returned some(:rounds(kept)) and kept == rounds
+  }
+
   // As with `status`, the daemon's user may not be able to read the serial number.
   if folder.load() is some(record) and record.laptop.differs_from(Laptop.identify()) {
     fail folder.foreign_error()
