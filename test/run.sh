@@ -148,9 +148,32 @@ report_has 'a burn-in is under way'
 await status_is 0
 "$PROGRAM" run --folder two --tests others 2>> daemon.log &
 await test -e second
+
+# More rounds have to wait their turn as well, and then keep others out.
+extend() { "$PROGRAM" extend --folder "$folder" --rounds "$1" > report 2>&1; }
+if extend 2; then fail "more rounds began beside another burn-in"; fi
+report_has 'a burn-in is under way'
+status_is 0 || fail "a refused extension changed the verdict"
 "$PROGRAM" stop --folder two > /dev/null
 wait $!
+rm first
+extend 2 || fail "expected more rounds"
+status_is 4 || fail "expected an unfinished burn-in"
+await test -e first
+if flock -n /dev/shm true; then fail "the laptop's lock wasn't taken again"; fi
 stop
+
+# Callers who extend at once don't disturb a test, and the highest number outlasts the daemon.
+folder=extended
+echo 'cpu: echo $$ >> starts; exec sleep 60' > tests
+start 1m
+await test -s starts
+(for rounds in $(seq 20); do extend "$rounds" & done; wait)
+[ "$(wc -l < starts)" = 1 ] && ! is_gone "$(cat starts)" || fail "the test was disturbed"
+kill -KILL "$daemon"
+ends_with 137
+status_is 4
+report_has 'Trials, 1m0s each, 20 rounds:'
 
 # A test that outlives its daemon holds up another folder's trials. The process between the two is
 # killed as well, or it would end the test.
