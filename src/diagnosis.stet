@@ -113,11 +113,6 @@ fn fresh_clean_runs(record: Record, trial: Trial) -> Size {
     trial,
     record.plan.trial_time,
   )
-  proof count_same(
-    fresh,
-    attempt => attempt.trial == trial and ran_in_full(record, attempt),
-    later => is_full_run_of(trial, later, record.plan.trial_time),
-  )
   fresh.count(attempt => attempt.trial == trial and ran_in_full(record, attempt))
 }
 

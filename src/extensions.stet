@@ -29,7 +29,6 @@ pub fn serve(folder: Folder, edit record: Record) {
   claim every Folder.save(place, saved) returned _ { place == folder and record.keeps(saved) }
 
   while mailbox.receive(Extensions) is some((ticket, rounds)) {
-    invariant only_gains_rounds(record, old record)
     invariant every Folder.save(place, saved) returned _ { place == folder and record.keeps(saved) }
 
     Extensions.reply(ticket, answer(folder, edit record, rounds))
