@@ -23,8 +23,10 @@ pub fn run_trials(folder: Folder, edit record: Record) {
       and after attempt(_, _, _) returned _ { workload.wait_until_idle returned true }
   }
 
-  while diagnosis.has_trial_to_do(record) {
+  while diagnosis.next_trial(record) is some(trial) {
     invariant every Folder.save(place, saved) returned _ { place == folder and record.keeps(saved) }
+
+    rounds = record.rounds
 
     // A test wouldn't be running alone if part of an earlier one, from any folder, were still
     // there.
@@ -39,8 +41,8 @@ pub fn run_trials(folder: Folder, edit record: Record) {
       fail error.other("an earlier test won't end, so restart the laptop")
     }
 
-    trial = diagnosis.next_trial(record) else panic("more rounds never finish a trial")
-    attempt(folder, edit record, trial)
+    // If the rounds were raised during that wait, the trial is chosen again.
+    if record.rounds == rounds { attempt(folder, edit record, trial) }
   }
 
   Log.line(system.unquoted_line(report.headline(diagnosis.verdict(record))))

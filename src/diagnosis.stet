@@ -143,7 +143,7 @@ pub fn next_trial(record: Record) -> Trial? {
   }
 }
 
-pub fn has_trial_to_do(record: Record) -> Bool {
+fn has_trial_to_do(record: Record) -> Bool {
   trials.required(record.plan).any(trial => standing(record, trial) is :waiting)
 }
 
