@@ -45,7 +45,7 @@ whether or not the daemon is running. It exits with the verdict:
 
 | Code | Verdict | Meaning |
 |-|-|-|
-| 0 | PASSED | Every trial ran its full time, and nothing went wrong |
+| 0 | PASSED | Every trial ran its full time in every round, and nothing went wrong |
 | 1 | FAILED | Some trial failed twice |
 | 3 | INCONCLUSIVE | Something went wrong, but it didn't happen again |
 | 4 | UNFINISHED | There are trials still to run |
@@ -58,8 +58,33 @@ Each part of a pipeline counts as it would on its own, so `memtester 1G 1 | tee 
 memtester does, and so does `timeout 5 yes | sha256sum`, since timeout exits with 124. A part that
 only ends because a later one has stopped reading is no error.
 
-`status` and `stop` use the Unix socket results/control.sock. Another program can send it the line
-`status` or `stop`, and gets one line of JSON.
+`status`, `extend` and `stop` use the Unix socket results/control.sock. Another program can send it
+the line `status`, `extend N` or `stop`, and gets one line of JSON. For `extend 3`, that's
+`{"rounds":3}` or `{"error":"..."}`.
+
+## More rounds
+
+A *round* is one full run of a trial, or two of a trial that has failed once. A folder has one round
+unless you ask for more, up to 20. Every trial gets its first round before any gets its second.
+
+    burnin run --folder results --tests tests.txt --time 10m --rounds 3 &
+    burnin extend --folder results --rounds 5
+
+`extend` asks the running daemon for that many in all, without disturbing a trial. It prints
+`Rounds: 5.` once the number is on the disk, and a daemon that had its verdict goes back to work. It
+exits with 2 if the number is lower than the folder's, if another burn-in is under way, or if the
+daemon isn't running. In that last case, use `run --rounds`.
+
+A folder remembers its rounds and never lowers them, so the command given at boot needn't change.
+Raising them keeps every result, and the verdict is UNFINISHED while they leave a trial to do. An
+unfinished report says when to come back: `Runs left: 5, taking 50m0s if nothing more fails.`
+
+**More rounds are worth their time if a freeze may only come sometimes:** after INCONCLUSIVE, or if
+the donor says that the laptop freezes now and then. With four tests, and a pair that freezes in
+half of its trials, one round passes one such laptop in four, and names the pair half the time.
+Three rounds name it about 95 times in 100. They can also narrow down a failure of all the tests
+together. But each round of four tests takes nearly two hours at the default `--time`, and one is
+enough for a fault that comes every time. No number of rounds turns a failure into a pass.
 
 ## Limits
 
@@ -68,10 +93,12 @@ only ends because a later one has stopped reading is no error.
   `run` and `status` as root, or two laptops of one model look the same. So do two whose firmware
   has a blank serial number, or the same filler, such as `Default string`. A folder that has none of
   the three opens on any laptop, as one from an earlier version does.
-- **Every trial is required.** Four tests make 11 trials, and each takes `--time`.
+- **Every trial is required.** Four tests make 11 trials, and each takes `--time` in every round.
 - **One failure rules out a pass.** A trial that has failed once is tried until it fails again, or
-  has completed twice more, which is INCONCLUSIVE. If you know the cause, such as a flat battery,
-  start again in a new folder.
+  has completed twice more for each round, which is INCONCLUSIVE. If you know the cause, such as a
+  flat battery, start again in a new folder.
+- **A failure starts its tests' rounds again,** alone and in pairs, even in the last round.
+- **A version from before rounds can't open a folder that this one has run in.**
 - **Try each line by hand first.** A wrong option counts against the laptop. So does a mistake that
   the shell only finds as it runs, such as one inside `sh -c '...'` or `$((...))`. Exit codes 126
   and 127 never do, even from a command that worked earlier. The daemon takes them to mean that the
@@ -104,14 +131,20 @@ only ends because a later one has stopped reading is no error.
 ## What's proved
 
 **Remembering**
-- No test is started unless the latest save succeeded, and says that its trial is running. Unless
-  the daemon ends with an error, the trial's outcome is then saved too.
+- No trial's tests are started unless the latest save succeeded, and says that the trial is running.
+  Every save says so until the trial ends. Unless the daemon ends with an error, its outcome is then
+  saved too.
 - A save writes that very record, to the file that a restart reads, and it reads back the same. The
   daemon only takes a folder for a new one if that file is missing. That a save outlasts a power
   cut, and that setting room aside uses a different file, are only tested.
 - A restart keeps every attempt, and adds an unfinished one as an interruption. The one exception is
   a change of plan before there's any result. After one, a change of plan is refused.
 - While the daemon runs, none of its saves changes or drops an attempt that an earlier one had.
+- No save has fewer rounds than the daemon found in the folder, even with a new plan, or than an
+  earlier save that succeeded. What follows a save that fails halfway is only tested.
+- The daemon only confirms a number of rounds once it has saved or synced a record with that number,
+  and raising them changes nothing else in the record. Getting the answer to the right caller, and
+  leaving the trial undisturbed, are only tested.
 - Each save follows a check that the folder is still the one that this daemon locked. That the check
   notices a folder that was moved or replaced is only tested.
 - A folder keeps the laptop that it began with. If a detail that it has is read as different, `run`
@@ -132,8 +165,9 @@ only ends because a later one has stopped reading is no error.
 - No trial begins until the earlier tests have let go of their lock. If a trial's own tests don't,
   it's an interruption, unless it was stopped or a command couldn't be run. That a test's processes
   hold that lock is only tested.
-- A daemon takes the laptop's lock before it takes up a folder. That it holds the lock until its
-  verdict, and that this keeps other daemons out, are only tested, and only with one user.
+- A daemon takes the laptop's lock before it takes up a folder, and again before it raises the
+  rounds after a verdict. That it holds the lock until its next verdict, and that this keeps other
+  daemons out, are only tested, and only with one user.
 - An attempt that was recorded as stopped is never a failure, and a test's error only counts after a
   wait for a request to stop. Noticing that request, and the wait's length, are only tested.
 
@@ -142,8 +176,9 @@ only ends because a later one has stopped reading is no error.
   part of it has. So a test is blamed alone only if it failed while running alone.
 - There's no verdict until each failure's tests have run in full again, alone and in pairs, apart
   from trials that have a repeatable failure in them.
-- A laptop passes exactly when nothing has failed or is unfinished, and the record has a run of the
-  full time for each test, each pair and all together.
+- A laptop passes exactly when nothing has failed or is unfinished, and each test, each pair and all
+  together has as many runs of the full time as the folder has rounds. So more rounds never turn a
+  failure into a pass.
 - FAILED means that some trial failed twice. INCONCLUSIVE means that something failed, and that no
   trial failed twice. That last part assumes that the record has only the plan's own trials, which
   are all that the daemon runs.
@@ -154,12 +189,15 @@ only ends because a later one has stopped reading is no error.
 ## What's only tested
 
 That a burn-in comes to an end is only tested. The diagnosis is tried on every combination of weak
-spots that four tests can have, and on erratic laptops. The whole daemon runs on a simulated laptop,
-with power cuts, signals, suspends, stalls, full and failing disks, and several callers at once.
-That covers the list of tests, the socket and who may use it, and keeping a second daemon out. The
-scripts in test/ use real processes, signals, locks and sockets, with a killed daemon standing in
-for a freeze. Generated lines with pipelines are run in the real dash and bash, and compared with a
-model. It hasn't been tried on a laptop that really froze, and the firmware is only simulated.
+spots that four tests can have, and on erratic laptops. The order of the trials and the count of
+runs left are compared with a plain model.
+
+The whole daemon runs on a simulated laptop, with power cuts, signals, suspends, stalls, full and
+failing disks, and several callers at once. That covers the list of tests, the socket and who may
+use it, and keeping a second daemon out. The scripts in test/ use real processes, signals, locks and
+sockets, with a killed daemon standing in for a freeze. Generated lines with pipelines are run in
+the real dash and bash, and compared with a model. It hasn't been tried on a laptop that really
+froze, and the firmware is only simulated.
 
 The scripts can't run beside a real burn-in. slow/late_errors.sh takes two minutes, and is run by
 hand. A saved record's form and plan are checked each time that it's read.
