@@ -91,6 +91,7 @@ claim before Folder.resume(_, wanted, _) {
 claim before Folder.resume(_, _, here) { last Laptop.identify returned seen and seen == here }
 
 claim before daemon.attempt(target, _, _) { Folder.resume(target) returned _ }
+claim before extensions.raise(target, _, _) { Folder.resume(target) returned _ }
 
 // A daemon that's turned away by another burn-in hasn't touched its folder.
 claim before Folder.occupy(_) { turns.take_turn returned _ }
