@@ -2,7 +2,12 @@
 
 ## Open questions about the spec
 
-None.
+- **Should it be possible to drop a test that was running in a failure?** The ticket on dropping
+  tests says that their trials are no longer run or shown. For a trial that failed, that would break
+  rule 6, and rule 2 if the tests are still to be tried again, and a laptop that froze could pass.
+  So for now that `run` is refused, and after a failure of all together no test can be dropped. To
+  allow it, the owner would have to relax rule 2, and say how such a failure shows and whether the
+  laptop may pass.
 
 ## Rules that must always hold
 
@@ -19,6 +24,9 @@ None.
 9. A line that the shell can't parse is never held against the laptop.
 10. A folder's rounds never go down, and no freeze loses a number that `extend` has confirmed.
 11. More rounds never lose a failure, or turn it into a pass.
+12. A dropped test is never started again in that folder.
+13. The tests that are left after a drop keep the runs that they have done alone and in pairs with
+    each other.
 
 ## Other rules
 
@@ -29,7 +37,8 @@ None.
   repeatably or is skipped.
 - After the opening trial, the next is the one to do that has the fewest whole rounds. A tie goes to
   the first in the report's table.
-- A `run` that's refused raises no rounds. A new list of tests keeps the folder's.
+- A `run` that's refused raises no rounds and drops no test, even if it's only refused because it
+  can't make its socket. A new list of tests keeps the folder's rounds.
 - After a verdict, `extend` to a higher number waits half a second for another burn-in to end, and
   is then refused, even if it would leave no trial to do. The folder's own number still succeeds.
 - `extend` is refused on a laptop that it sees to be a different one, even if the daemon couldn't.
@@ -69,8 +78,14 @@ None.
 - An error only explains other errors, and an interruption only other interruptions.
 - A command that can't be run (exit code 126 or 127), needs the terminal, or exits while its work is
   in the background isn't held against the laptop. The daemon says so, and exits with 2.
-- Once a folder has a result, its tests, their order and `--time` can't change. `--time` is ten
-  minutes by default, and at least a second.
+- Once a folder has a result, tests can be dropped from its list, and nothing else about the tests,
+  their order or `--time` can change. That holds even if all its results were in trials that have
+  since been dropped. `--time` is ten minutes by default, and at least a second.
+- A test can't be dropped if it was in a trial that failed or was left unfinished, whichever test
+  was at fault. That `run` drops none of the others either.
+- `run` says that it dropped a test once that's on the disk, and the drop stands even if the daemon
+  then ends with an error. If the disk fails that very save, the folder may have either list.
+- Before a folder's first result, a shorter list is just a new list, and nothing counts as dropped.
 - A command that begins with `#`, `-` or `+` is refused as a mistake in the list.
 - A test's name has only ASCII letters, digits, `-` and `_`. Its command runs in the daemon's
   working folder, with no input. Its log isn't trimmed, and a freeze may lose the end of it.
