@@ -15,6 +15,18 @@ pub data Plan { tests: List<Test>, trial_time: time.Seconds }
 
 pub Plan is Json
 
+// Whether this plan leaves out some of an earlier one's tests, and changes nothing else.
+pub fn Plan.shortens(self, earlier: Plan) -> Bool {
+  @trial_time == earlier.trial_time
+    and @tests.size < earlier.tests.size
+    and @tests == earlier.tests.filter(test => @tests.has(test))
+}
+
+// Names the tests that `shorter` leaves out, in this plan's order.
+pub fn Plan.left_out_of(self, shorter: Plan) -> List<Name> {
+  @tests.filter(test => not shorter.tests.has(test)).map(test => test.name)
+}
+
 pub type Mistake =
   | no_tests
   | no_command(line_number: Int)

@@ -23,3 +23,24 @@ test "any text is either read or refused" (text: Text) {
   plan = parse("{each("", "cpu:")}{text}", 1m) catch _ { return }
   expect plan.tests.all(test => not test.command.is_blank())
 }
+
+const four_tests = parse("a: w\nb: x\nc: y\nd: z", 1m)
+
+test "a shorter plan may leave out any of the tests" {
+  (list, left_out) = each(
+    ("b: x\nc: y\nd: z", "a"),
+    ("a: w\n# b: x\nc: y\nd: z", "b"),
+    ("a: w\nc: y", "b d"),
+    ("c: y", "a b d"),
+  )
+
+  shorter = parse(list, 1m)
+  expect shorter.shortens(four_tests) and not four_tests.shortens(shorter)
+  expect four_tests.left_out_of(shorter).join(" ") == left_out
+}
+
+test "a plan with any other change isn't a shorter one, and nor is the same plan" {
+  list = each("b: x\na: w", "a: w\nb: y", "a: w\nB: x", "a: w\nb: x\ne: v", "a: x\nb: w")
+  expect not parse(list, 1m).shortens(four_tests)
+  expect not parse("a: w", 2m).shortens(four_tests) and not four_tests.shortens(four_tests)
+}
