@@ -90,6 +90,7 @@ pub fn attempt(folder: Folder, edit record: Record, trial: Trial) {
   // The record gains this attempt, and loses nothing.
   claim if succeeds {
     record.keeps(old record)
+      and record.has_plan_of(old record)
       and record.attempts.size == (old record).attempts.size + 1
       and record.attempts.last()?.trial == trial
       and last Folder.save(_, saved) returned _

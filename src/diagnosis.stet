@@ -106,7 +106,8 @@ fn fresh_clean_runs(record: Record, trial: Trial) -> Size {
   last_doubt = record.attempts.find_last_where(
     attempt => attempt.is_failure() and trial.is_within(attempt.trial)
   )
-  fresh = if last_doubt is some(at) { record.attempts[at + 1..] } else { record.attempts[..] }
+  after_doubt = if last_doubt is some(at) { at + 1 } else { 0 }
+  fresh = record.attempts[max(after_doubt, record.start_of(trial))..]
   proof longer_tails_have_more_runs(
     record.attempts,
     record.attempts.size - fresh.size,
@@ -122,7 +123,7 @@ fn ran_in_full(record: Record, attempt: Attempt) -> Bool {
 
 // The burn-in opens with every test at once, which is the quickest way to provoke a freeze. After
 // that, the trials that are furthest behind go first, and the smallest of those, so a failure is
-// narrowed down before it's repeated.
+// narrowed down before it's repeated. It doesn't open again after a drop.
 pub fn next_trial(record: Record) -> Trial? {
   claim (result is none)
     == every trial in trials.required(record.plan) { standing(record, trial) is not :waiting }
@@ -270,7 +271,9 @@ spec fn is_unblemished(record: Record) -> Bool {
 }
 
 spec fn has_completed(record: Record, trial: Trial) -> Bool {
-  record.attempts.count(attempt => is_full_run_of(trial, attempt, record.plan.trial_time))
+  // All together only counts with the tests that the plan has now.
+  start = if trial is :all_together and record.last_drop is some(at) { at } else { 0 }
+  record.attempts[start..].count(attempt => is_full_run_of(trial, attempt, record.plan.trial_time))
     >= record.rounds
 }
 

@@ -173,6 +173,41 @@ test "another round can move the blame to a smaller trial" {
   expect verdict(record) == :failed and unexplained(record).is_empty()
 }
 
+const four_tests = "a: x\nb: y\nc: z\nd: w"
+
+fn without(record: Record, name: Str) -> Record {
+  var shorter = record
+  tests = record.plan.tests.filter(test => test.name != name)
+  shorter.drop_tests(plans.Plan { ..record.plan, tests })
+  shorter
+}
+
+test "each drop makes all together a new trial, and the others keep their runs" {
+  first = with_freezes(new_record(four_tests + "\ne: v"), 2, [])
+  second = with_freezes(without(first, "b"), 2, [])
+  third = with_freezes(without(second, "e"), 2, [])
+  expect history(third) == history(first) + ", all together".repeat(4)
+  expect verdict(third) == :passed and verdict(without(third, "a")) == :passed
+}
+
+test "the burn-in doesn't open again, even if its only result had the dropped test" {
+  var record = new_record(four_tests)
+  record.begin(:all_together, Moment.epoch())
+  record.finish(full_run)
+  expect history(with_freezes(without(record, "a"), 1, []))
+    == "all together, b alone, c alone, d alone, b + c, b + d, c + d, all together"
+}
+
+test "a failure of the new all together is narrowed down among the tests that are left" {
+  first = with_freezes(new_record(four_tests), 1, [])
+  record = with_freezes(without(first, "d"), 1, [12])
+  expect history(record)
+    == history(first)
+      + ", all together!, a alone, b alone, c alone, a + b, a + c, b + c"
+      + ", all together".repeat(2)
+  expect verdict(record) == :inconclusive
+}
+
 // A plain model of the schedule, which keeps a tally for each trial as the attempts come in.
 data Tally { trial: Trial, failures: Int = 0, runs: Int = 0 }
 
@@ -180,14 +215,16 @@ fn Tally.round_size(self) -> Int {
   if @failures == 1 { 2 } else { 1 }
 }
 
-fn model_to_do(record: Record) -> List<Tally> {
+// `ran` has the tests that each attempt ran, which is all that the model knows of any drop.
+fn model_to_do(record: Record, ran: [List<plans.Test>]) -> List<Tally> {
   var tallies = trials.required(record.plan).map(trial => Tally { trial })
-  for attempt in record.attempts {
-    for edit tally in tallies {
-      if tally.trial == attempt.trial and attempt.outcome is :completed(_) { tally.runs += 1 }
+  for edit tally in tallies {
+    tests = tally.trial.tests(record.plan)
+    for index, attempt in record.attempts {
+      if tests == ran[index] and attempt.outcome is :completed(_) { tally.runs += 1 }
       if not attempt.is_failure() { continue }
-      if tally.trial == attempt.trial { tally.failures += 1 }
-      if tally.trial.is_within(attempt.trial) { tally.runs = 0 }
+      if tests == ran[index] { tally.failures += 1 }
+      if tests.all(test => ran[index].has(test)) { tally.runs = 0 }
     }
   }
 
@@ -197,9 +234,9 @@ fn model_to_do(record: Record) -> List<Tally> {
   })
 }
 
-fn model_next_trial(record: Record) -> Trial? {
+fn model_next_trial(record: Record, ran: [List<plans.Test>]) -> Trial? {
   if record.attempts.all(attempt => attempt.outcome is :stopped) { return :all_together }
-  to_do = model_to_do(record)
+  to_do = model_to_do(record, ran)
   for round in 1..=record.rounds {
     for tally in to_do {
       if tally.runs < round * tally.round_size() { return tally.trial }
@@ -209,28 +246,37 @@ fn model_next_trial(record: Record) -> Trial? {
   none
 }
 
+type Position = Int where 0 <= it < 5
 type Streak = Int where 1 <= it <= 12
-type Event = attempt(Luck) | clean_runs(Streak) | one_more_round
+type Event = attempt(Luck) | clean_runs(Streak) | one_more_round | drop(Position)
 type Events = List<Event> where it.size < 20
 
-test "the schedule matches a plain model, whenever the rounds are raised" (events: Events) {
-  var record = new_record(three_tests)
+test "the schedule matches a plain model, whenever rounds are raised or tests dropped" (
+  events: Events,
+) {
+  var record = new_record(each(three_tests, four_tests + "\ne: v")), ran = List<List<plans.Test>>()
   for event in events {
     var outcomes = List<Outcome>()
     match event {
       :attempt(luck) => outcomes.push(luck.outcome)
       :clean_runs(count) => outcomes.grow_by(count, full_run)
       :one_more_round => record.raise_rounds(record.rounds + 1)
+      :drop(position) => {
+        name = record.plan.tests[position % record.plan.tests.size].name
+        can_go = record.plan.tests.size > 1 and record.first_failure_with(name) is none
+        if record.has_results() and can_go { record = without(record, name) }
+      }
     }
 
     for outcome in outcomes {
-      expect next_trial(record) == model_next_trial(record)
+      expect next_trial(record) == model_next_trial(record, ran)
       trial = next_trial(record) else break
+      ran.push(trial.tests(record.plan))
       record.begin(trial, Moment.epoch())
       record.finish(outcome)
     }
 
-    to_do = model_to_do(record)
+    to_do = model_to_do(record, ran)
     expect (verdict(record) == :unfinished) == not to_do.is_empty()
     expect runs_left(record) == to_do.sum(tally => record.rounds * tally.round_size() - tally.runs)
   }

@@ -111,7 +111,10 @@ fn save_without_blocking(folder: Folder, record: Record) {
 }
 
 spec fn only_gains_rounds(later: Record, earlier: Record) -> Bool {
-  later.keeps(earlier) and later.attempts == earlier.attempts and later.running == earlier.running
+  later.keeps(earlier)
+    and later.has_plan_of(earlier)
+    and later.attempts == earlier.attempts
+    and later.running == earlier.running
 }
 
 spec fn is_on_disk(folder: Folder, record: Record) -> Bool {

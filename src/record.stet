@@ -52,8 +52,12 @@ pub type Record {
   pub readonly rounds: Rounds = 1,
   pub readonly attempts: List<Attempt> = [],
   pub readonly running: Running? = none,
+  // How many attempts there had been when tests were last dropped from the plan.
+  pub readonly last_drop: Size? = none,
 }
-  // What has been recorded is never changed or dropped, and the rounds never go down.
+  claim (@last_drop else 0) <= @attempts.size
+
+  // No attempt is ever changed or lost, no test is added, and the rounds never go down.
   claim every method { @keeps(old self) }
 
 pub Record is Json { is_saved = true }
@@ -62,17 +66,60 @@ pub fn Record.new(plan: Plan, laptop: Laptop = Laptop {}, rounds: Rounds = 1) ->
   Record { laptop, plan, rounds }
 }
 
-// Whether this record has the laptop, the plan, and all the rounds and attempts of an earlier one.
+// Whether this record has the laptop and all the rounds and attempts of an earlier one, and its
+// plan apart from any tests that were dropped.
 pub spec fn Record.keeps(self, earlier: Record) -> Bool {
   @laptop == earlier.laptop
-    and @plan == earlier.plan
+    and (@has_plan_of(earlier) or has_fewer_tests(@plan, earlier.plan))
     and @rounds >= earlier.rounds
     and @attempts.size >= earlier.attempts.size
     and every i in 0..earlier.attempts.size { @attempts[i] == earlier.attempts[i] }
 }
 
+pub spec fn Record.has_plan_of(self, earlier: Record) -> Bool {
+  @plan == earlier.plan and @last_drop == earlier.last_drop
+}
+
+spec fn has_fewer_tests(plan: Plan, earlier: Plan) -> Bool {
+  plan.trial_time == earlier.trial_time
+    and plan.tests.size < earlier.tests.size
+    and every test in plan.tests { earlier.tests.has(test) }
+}
+
+// The attempts that had a dropped test in them count too.
 pub fn Record.has_results(self) -> Bool {
   @attempts.any(attempt => attempt.evidence() is not :nothing)
+}
+
+// The index of the first attempt that can be a run of this trial. Before a drop, all together was
+// another trial, with more tests.
+pub fn Record.start_of(self, trial: Trial) -> Size {
+  claim result <= @attempts.size
+
+  if trial is :all_together { @last_drop else 0 } else { 0 }
+}
+
+// The index of the first failure in which this test was running.
+pub fn Record.first_failure_with(self, name: Name) -> Size? {
+  @attempts.find_where(attempt => attempt.is_failure() and attempt.trial.includes(name))
+}
+
+// Every failure has to stay in the report, and its tests have to be tried again. So they all stay.
+pub spec fn Record.can_drop_to(self, shorter: Plan) -> Bool {
+  shorter.shortens(@plan) and every attempt in @attempts {
+    every test in @plan.tests {
+      if attempt.is_failure() and attempt.trial.includes(test.name) { shorter.tests.has(test) }
+    }
+  }
+}
+
+pub fn Record.drop_tests(edit self, shorter: Plan) {
+  proved require @running is none and @can_drop_to(shorter)
+  claim @plan == shorter and @last_drop == @attempts.size
+  claim @attempts == old @attempts and @rounds == old @rounds and @running is none
+
+  @plan = shorter
+  @last_drop = @attempts.size
 }
 
 pub fn Record.raise_rounds(edit self, rounds: Rounds) {
