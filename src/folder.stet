@@ -158,9 +158,12 @@ pub fn Folder.release_room(self) {
   @change(() => io.remove(@reserve_file()))
 }
 
-// Takes up the burn-in where it was left, or begins one. The caller has to occupy the folder.
+// Takes up the burn-in where it was left, or begins one. The caller has to occupy the folder. If
+// `plan` drops tests, this only checks that it may, and leaves the change to `drop_tests`.
 pub fn Folder.resume(self, plan: Plan, laptop: Laptop) -> Record {
-  claim if succeeds { result.running is none and result.plan == plan }
+  claim if succeeds {
+    result.running is none and (result.plan == plan or result.can_drop_to(plan))
+  }
 
   // A new folder remembers this laptop, and any other keeps the one that it has.
   claim if succeeds {
@@ -198,13 +201,17 @@ pub fn Folder.resume(self, plan: Plan, laptop: Laptop) -> Record {
   claim Folder.save.calls.size <= 1
   claim if succeeds { last Folder.save(_, saved) returned _ and saved == result }
 
-  // Unless the disk fails it, it only refuses another laptop, or to change a plan that has results.
+  // Unless the disk fails it, it only refuses another laptop, or to change a plan that has results,
+  // other than by dropping tests that were in no failure.
   claim if fails {
     Folder.load failed _
       or Folder.release_room failed _
       or Folder.save failed _
       or (last Folder.load returned some(found) and found.laptop.differs_from(laptop))
-      or (last Folder.load returned some(found) and found.plan != plan and has_evidence(found))
+      or (last Folder.load returned some(found)
+        and found.plan != plan
+        and has_evidence(found)
+        and not may_drop(found, plan))
   }
 
   var record = @load() else Record.new(plan, laptop)
@@ -216,17 +223,51 @@ pub fn Folder.resume(self, plan: Plan, laptop: Laptop) -> Record {
 
   record.recover()
   if record.plan != plan {
-    // Results only hold for the plan that gave them. Until there are any, a typo can be mended.
+    // Results only hold for the tests that gave them. Until there are any, a typo can be mended.
     if record.has_results() {
-      fail error.other("{@top.display()} has results for other tests or another --time")
+      @check_drop(record, plan)
+    } else {
+      record = Record.new(plan, record.laptop, record.rounds)
     }
-
-    record = Record.new(plan, record.laptop, record.rounds)
   }
 
   @release_room()
   @save(record)
   record
+}
+
+fn Folder.check_drop(self, record: Record, plan: Plan) {
+  claim succeeds == record.can_drop_to(plan)
+
+  if not plan.shortens(record.plan) {
+    fail error.other("{@top.display()} has results for other tests or another --time")
+  }
+
+  for name in record.plan.left_out_of(plan) {
+    if record.first_failure_with(name) is some(index) {
+      why = system.unquoted_line("{name} can't be dropped, as it was in failed attempt {index + 1}")
+      fail error.other("{@top.display()} has results for other tests, and {why}")
+    }
+  }
+}
+
+// Makes the shorter plan the folder's, and only then says so.
+pub fn Folder.drop_tests(self, edit record: Record, shorter: Plan) {
+  proved require record.running is none and record.can_drop_to(shorter)
+  claim record.plan == shorter and record.last_drop == record.attempts.size
+  claim record.keeps(old record) and record.attempts == (old record).attempts
+  claim before Folder.save(target, saved) {
+    target == self and saved.plan == shorter and saved.keeps(old record)
+  }
+
+  claim if succeeds { Folder.save(self, record) returned _ }
+
+  names = record.plan.left_out_of(shorter)
+  record.drop_tests(shorter)
+  @save(record)
+  for name in names {
+    Log.line(system.unquoted_line("dropped {name} from the list"))
+  }
 }
 
 // Whether `next` has just the attempts that it should, given what was found in the folder.
@@ -240,6 +281,13 @@ spec fn carries_on(next: Record, loaded: Record?, plan: Plan) -> Bool {
       }
   } else {
     next.attempts.is_empty()
+  }
+}
+
+// An attempt that was left unfinished keeps its tests on the list, as any failure does.
+spec fn may_drop(found: Record, shorter: Plan) -> Bool {
+  found.can_drop_to(shorter) and every test in found.plan.tests {
+    if found.running is some(was) and was.trial.includes(test.name) { shorter.tests.has(test) }
   }
 }
 

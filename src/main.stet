@@ -76,7 +76,12 @@ claim before Folder.save(target, now) {
 }
 
 // The first save is made by `resume`, which keeps what it found, once other daemons are locked out.
-claim never uses Folder.save except [Folder.resume, daemon.attempt, extensions.raise]
+claim never uses Folder.save except [
+  Folder.resume,
+  Folder.drop_tests,
+  daemon.attempt,
+  extensions.raise,
+]
 
 claim before Folder.resume(target, _, _) {
   any Folder.occupy(place) returned _ { place == target }
@@ -90,6 +95,7 @@ claim before Folder.resume(_, wanted, _) {
 // The laptop that `resume` compares with the folder's is this one.
 claim before Folder.resume(_, _, here) { last Laptop.identify returned seen and seen == here }
 
+claim before Folder.drop_tests(target, _, shorter) { Folder.resume(target, shorter) returned _ }
 claim before daemon.attempt(target, _, _) { Folder.resume(target) returned _ }
 claim before extensions.raise(target, _, _) { Folder.resume(target) returned _ }
 
@@ -137,7 +143,8 @@ fn run(take folder: Folder, options: RunOptions) -> u8 {
   var record = folder.resume(wanted, Laptop.identify())
   listener = net.listen_at(folder.socket())
 
-  // Only now, since a `run` that's refused raises nothing.
+  // Only now, since a `run` that's refused drops nothing and raises nothing.
+  if record.plan != wanted { folder.drop_tests(edit record, wanted) }
   if options.rounds is some(rounds) {
     if rounds < record.rounds {
       Log.line("the folder has {record.rounds} rounds, so carrying on with those")
