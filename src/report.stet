@@ -48,7 +48,8 @@ fn activity(record: Record, verdict: Verdict, is_live: Bool) -> Text {
   }
 
   if is_live or verdict is not :unfinished { return "" }
-  if record.attempts.last()?.outcome is some(:not_run(test, why)) {
+  if record.attempts.last()?.outcome is some(:not_run(test, why))
+      and record.plan.tests.any(listed => listed.name == test) {
     "The daemon isn't running, because {test} {describe_obstacle(why)}.\n"
   } else {
     "The daemon isn't running. Start it again to carry on.\n"

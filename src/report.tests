@@ -116,3 +116,10 @@ test "the runs left include the one under way, and are left out once it's cut of
   expect live.contains("Trials, 10m0s each:\n  cpu alone     to do\n")
   expect not render(record, is_live: false).contains("Runs left")
 }
+
+test "a report doesn't mention a test that was dropped because it couldn't be run" {
+  var record = after([full_run, full_run, full_run, :not_run("gpu", :no_program)])
+  record.drop_tests(plans.parse("cpu: x\ndisk: y", 10m))
+  text = render(record, is_live: false)
+  expect text.contains("Start it again to carry on.") and not text.contains("gpu")
+}
