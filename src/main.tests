@@ -303,7 +303,13 @@ test "a list is refused if the shell can't parse a line, or can't be asked" {
 
 test "a damaged record is refused, and left as it is" {
   on_laptop(() => {
-    damaged = each("", `{"plan":`, `{"plan":{"tests":[],"trial_time":60}}`)
+    damaged = each(
+      "",
+      `{"plan":`,
+      `{"plan":{"tests":[],"trial_time":60}}`,
+      `{"plan":{"tests":[{"name":"cpu","command":"spin"}],"trial_time":60},"last_drop":1}`,
+    )
+
     write_file("burn/record.json", damaged)
     for result in [run_command(run_line), ask_status()] {
       expect result.exit_code == 2 and result.stderr.contains(`"burn/record.json" is damaged`)
@@ -1445,5 +1451,85 @@ test "a dropped test can't come back, even if every result had it" {
     _ = run_with("cpu mem")
     stop_in(3)
     expect run_with(each("cpu mem gpu", "gpu", "disk")).wait_for_exit(5s) == 2
+  })
+}
+
+type Hindrance = no_socket | another_laptop | another_burn_in | bad_rounds
+
+test "a run that's refused for any other reason drops nothing" {
+  on_laptop(() => {
+    move_to(first_laptop)
+    _ = run_with("cpu mem gpu")
+    stop_in(4)
+    before = saved()
+    var options = ""
+    match each(Hindrance.all) {
+      :no_socket => {
+        io.remove("burn/control.sock")
+        io.make_folders("burn/control.sock")
+      }
+      :another_laptop => move_to(second_laptop)
+      :another_burn_in => {
+        _ = start_command("run --folder two --tests tests")
+        wait(1s)
+      }
+      :bad_rounds => options = " --rounds 21"
+    }
+
+    process = run_with("cpu mem", options)
+    expect process.wait_for_exit(5s) == 2 and drops_said_by(process).is_empty()
+    expect saved() == before
+  })
+}
+
+test "of several runs that drop different tests at once, just one does" {
+  on_laptop(() => {
+    _ = run_with("cpu mem gpu")
+    stop_in(2)
+    write_file("no_mem", "cpu: cpu-load\ngpu: gpu-load")
+    write_file("no_gpu", "cpu: cpu-load\nmem: mem-load")
+    rivals = simulate(only: [], () => {
+      started = ["no_mem", "no_gpu"].map(list => {
+        start_command("run --folder burn --tests {list} --time 2s")
+      })
+
+      wait(10s)
+      started
+    })
+
+    wait(1m)
+    drops = rivals.flat_map(rival => drops_said_by(rival))
+    gone = if saved().plan.tests[1].name == "mem" { "gpu" } else { "mem" }
+    expect drops == ["dropped {gone} from the list"] and ask_status().exit_code == 0
+    expect commands_started().count(command => command == "{gone}-load") == 1
+  })
+}
+
+test "whatever fails, a drop that was announced stands, and no attempt is lost" {
+  on_laptop(() => {
+    _ = run_with("cpu mem gpu")
+    stop_in(4)
+    before = saved()
+    earlier_starts = commands_started().size
+    list_tests("cpu mem")
+    process = simulate(() => {
+      started = start_command(pair_run)
+      wait(1s)
+      started
+    })
+
+    power_loss()
+    expect saved().attempts[..4] == before.attempts
+    was_announced = drops_said_by(process).has("dropped gpu from the list")
+    if was_announced { expect saved().plan.tests.size == 2 }
+
+    _ = start_command(pair_run)
+    wait(30s)
+    has_failed = saved().attempts.any(attempt => attempt.is_failure())
+    expect ask_status().exit_code == if has_failed { 3 } else { 0 }
+    expect not commands_started()[earlier_starts..].has("gpu-load")
+    if not has_failed {
+      expect outcomes().count(outcome => outcome is :completed(_)) == 4
+    }
   })
 }

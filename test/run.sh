@@ -191,6 +191,24 @@ await test -e began
 stop
 [ -s seen ] || fail "a test began beside one from another folder"
 
+# A test whose program has gone can be dropped, and the others keep their runs.
+folder=dropping
+printf '#!/bin/sh\nexec sleep 60\n' > draw
+chmod +x draw
+printf 'cpu: sleep 60\nmem: sleep 60\ngpu: ./draw\n' > tests
+start 1s
+await test -e dropping/logs/2
+rm draw
+ends_with 2
+sed -i '/^gpu/d' tests
+start 1s
+await status_is 0
+stop
+grep -qx 'dropped gpu from the list' daemon.log || fail "expected to hear of the drop"
+logs=$(cd dropping/logs && echo [4-9]/*)
+[ "$logs" = '4/gpu.log 5/cpu.log 5/mem.log' ] || fail "expected just cpu + mem to follow"
+if grep -q gpu report; then fail "a dropped test is still shown"; fi
+
 # A hundred tests run at once, and make a report of 5,051 trials.
 folder=many
 seq 100 | sed 's/.*/t&: echo &; sleep 60/' > tests
@@ -201,6 +219,16 @@ stop
 report_has 'all together +passed'
 [ "$(sort -n many/logs/1/*.log)" = "$(seq 100)" ] || fail "expected each test to have run"
 [ "$(grep -c 'passed$\|to do$' report)" = 5051 ] || fail "expected 5,051 trials"
+
+# Half of them can be dropped at once.
+sed -i '51,$d' tests
+start 1s
+await grep -qx 'dropped t100 from the list' daemon.log
+stop
+status_is 4
+report_has 't1 alone +passed'
+report_has 'all together +to do'
+[ "$(grep -c 'passed$\|to do$' report)" = 1276 ] || fail "expected 1,276 trials"
 
 folder=mistakes
 echo 'cpu: no-such-stress-tool' > tests
