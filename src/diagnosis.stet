@@ -231,7 +231,7 @@ pub fn verdict(record: Record) -> Verdict {
     any attempt in record.attempts { attempt.is_failure() }
   }
 
-  claim if result is :inconclusive and has_only_required_trials(record) {
+  claim if result is :inconclusive and has_only_required_failures(record) {
     every attempt in record.attempts { times_failed(record, attempt.trial) < 2 }
   }
 
@@ -241,10 +241,21 @@ pub fn verdict(record: Record) -> Verdict {
   if blamed(record).is_empty() { :inconclusive } else { :failed }
 }
 
-// No number of rounds or of later attempts makes up for a failure.
+// No number of rounds, of later attempts or of dropped tests makes up for a failure.
 pub proof fn a_failure_never_becomes_a_pass(earlier: Record, later: Record) {
   require later.keeps(earlier), any attempt in earlier.attempts { attempt.is_failure() }
   claim verdict(later) is not :passed
+}
+
+// A drop takes no run from a test alone or in a pair, and leaves all together with none.
+pub proof fn only_all_together_starts_again(earlier: Record, later: Record, trial: Trial) {
+  require later.is_just_after_drop(earlier)
+  claim if trial is :all_together {
+    progress(later, trial).done == 0
+  } else {
+    progress(later, trial) == progress(earlier, trial)
+      and standing(later, trial) == standing(earlier, trial)
+  }
 }
 
 spec fn times_failed(record: Record, trial: Trial) -> Int {
@@ -261,9 +272,12 @@ spec fn is_at_fault(record: Record, trial: Trial) -> Bool {
   times_failed(record, trial) >= 2 and not has_part_that_failed_twice(record, trial)
 }
 
-// The daemon attempts no other trials, so only a record that was edited by hand can have them.
-spec fn has_only_required_trials(record: Record) -> Bool {
-  every attempt in record.attempts { trials.required(record.plan).has(attempt.trial) }
+// The daemon attempts no other trials, and drops none that has failed. So only a record that was
+// edited by hand can have failures in them.
+spec fn has_only_required_failures(record: Record) -> Bool {
+  every attempt in record.attempts {
+    if attempt.is_failure() { trials.required(record.plan).has(attempt.trial) }
+  }
 }
 
 spec fn is_unblemished(record: Record) -> Bool {

@@ -254,13 +254,14 @@ fn Folder.check_drop(self, record: Record, plan: Plan) {
 // Makes the shorter plan the folder's, and only then says so.
 pub fn Folder.drop_tests(self, edit record: Record, shorter: Plan) {
   proved require record.running is none and record.can_drop_to(shorter)
-  claim record.plan == shorter and record.last_drop == record.attempts.size
-  claim record.keeps(old record) and record.attempts == (old record).attempts
+  claim record.plan == shorter and record.is_just_after_drop(old record)
   claim before Folder.save(target, saved) {
-    target == self and saved.plan == shorter and saved.keeps(old record)
+    target == self and saved.plan == shorter and saved.is_just_after_drop(old record)
   }
 
+  claim Folder.save.calls.size <= 1
   claim if succeeds { Folder.save(self, record) returned _ }
+  claim before Log.line(_) { Folder.save returned _ }
 
   names = record.plan.left_out_of(shorter)
   record.drop_tests(shorter)
@@ -273,7 +274,7 @@ pub fn Folder.drop_tests(self, edit record: Record, shorter: Plan) {
 // Whether `next` has just the attempts that it should, given what was found in the folder.
 spec fn carries_on(next: Record, loaded: Record?, plan: Plan) -> Bool {
   if loaded is some(found) and (found.plan == plan or has_evidence(found)) {
-    next.plan == found.plan
+    next.has_plan_of(found)
       and next.attempts == match found.running {
         some(was) => found.attempts
           + [Attempt { trial: was.trial, started: was.started, outcome: :interrupted }]

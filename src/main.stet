@@ -99,6 +99,14 @@ claim before Folder.drop_tests(target, _, shorter) { Folder.resume(target, short
 claim before daemon.attempt(target, _, _) { Folder.resume(target) returned _ }
 claim before extensions.raise(target, _, _) { Folder.resume(target) returned _ }
 
+// Only the tests that this `run` listed are tried, so none that it dropped is.
+claim before daemon.attempt(_, so_far, _) {
+  any Folder.resume(_, wanted, _) returned _ { so_far.plan == wanted }
+}
+
+// No test is dropped until the last thing that could refuse this `run` has gone well.
+claim before Folder.drop_tests(_, _, _) { net.listen_at returned _ }
+
 // A daemon that's turned away by another burn-in hasn't touched its folder.
 claim before Folder.occupy(_) { turns.take_turn returned _ }
 

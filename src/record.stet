@@ -115,11 +115,18 @@ pub spec fn Record.can_drop_to(self, shorter: Plan) -> Bool {
 
 pub fn Record.drop_tests(edit self, shorter: Plan) {
   proved require @running is none and @can_drop_to(shorter)
-  claim @plan == shorter and @last_drop == @attempts.size
-  claim @attempts == old @attempts and @rounds == old @rounds and @running is none
+  claim @plan == shorter and @is_just_after_drop(old self)
 
   @plan = shorter
   @last_drop = @attempts.size
+}
+
+pub spec fn Record.is_just_after_drop(self, earlier: Record) -> Bool {
+  @keeps(earlier)
+    and @attempts == earlier.attempts
+    and @rounds == earlier.rounds
+    and @last_drop == @attempts.size
+    and @running is none
 }
 
 pub fn Record.raise_rounds(edit self, rounds: Rounds) {

@@ -14,15 +14,23 @@ proof fn longer_tails_have_more_runs(
 }
 
 proof fn repeated_failures_have_a_culprit(record: Record) {
-  claim if has_only_required_trials(record) {
+  claim if has_only_required_failures(record) {
     every attempt in record.attempts {
       if times_failed(record, attempt.trial) >= 2 { has_culprit(record) }
     }
   }
 
+  claim if has_only_required_failures(record) {
+    every attempt in record.attempts {
+      if times_failed(record, attempt.trial) >= 2 {
+        trials.required(record.plan).has(attempt.trial)
+      }
+    }
+  }
+
   // A trial that isn't at fault itself has a smaller part that failed twice, and there are three
   // sizes.
-  if has_only_required_trials(record) {
+  if has_only_required_failures(record) {
     prove every attempt in record.attempts {
       if attempt.trial is :alone(_) and times_failed(record, attempt.trial) >= 2 {
         has_culprit(record)
