@@ -86,6 +86,29 @@ Three rounds name it about 95 times in 100. They can also narrow down a failure 
 together. But each round of four tests takes nearly two hours at the default `--time`, and one is
 enough for a fault that comes every time. No number of rounds turns a failure into a pass.
 
+## Dropping a test
+
+Once a folder has a result, the only change that its list can take is to leave tests out. Stop the
+daemon, remove their lines or put `#` before them, and give the same `run` command:
+
+    burnin stop --folder results
+    sed -i '/^disk:/d' tests.txt
+    burnin run --folder results --tests tests.txt --time 10m &
+
+It says `dropped disk from the list`, and carries on with the trial that's furthest behind. The
+report and the verdict are then about the tests that are left, which keep their runs alone and in
+pairs. If there are three or more, all together starts again with no runs done. The folder keeps its
+rounds, its laptop and all its logs, and attempts are numbered on.
+
+**A drop is for good.** More tests can be dropped later, but none can be put back, so the `run` at
+boot needs the shorter list too. The rest need the same names, commands and order, and `--time` has
+to be the same. Otherwise `run` exits with 2, and drops nothing.
+
+**A test that was in a failure can't be dropped,** since the failure would go with it. That includes
+a possible freeze, and another test's error in the same trial, so after a failure of all together no
+test can be dropped. `run` names the attempt, and exits with 2. A command that couldn't be run, a
+stop and a sleep aren't failures.
+
 ## Limits
 
 - **Two laptops can't always be told apart.** A detail only counts if the folder has it and it can
@@ -98,7 +121,8 @@ enough for a fault that comes every time. No number of rounds turns a failure in
   has completed twice more for each round, which is INCONCLUSIVE. If you know the cause, such as a
   flat battery, start again in a new folder.
 - **A failure starts its tests' rounds again,** alone and in pairs, even in the last round.
-- **A version from before rounds can't open a folder that this one has run in.**
+- **A version from before rounds can't open a folder that this one has run in.** Nor can one from
+  before drops, once a test has been dropped.
 - **Try each line by hand first.** A wrong option counts against the laptop. So does a mistake that
   the shell only finds as it runs, such as one inside `sh -c '...'` or `$((...))`. Exit codes 126
   and 127 never do, even from a command that worked earlier. The daemon takes them to mean that the
@@ -138,7 +162,8 @@ enough for a fault that comes every time. No number of rounds turns a failure in
   daemon only takes a folder for a new one if that file is missing. That a save outlasts a power
   cut, and that setting room aside uses a different file, are only tested.
 - A restart keeps every attempt, and adds an unfinished one as an interruption. The one exception is
-  a change of plan before there's any result. After one, a change of plan is refused.
+  a change of plan before there's any result. After one, a change of plan is refused unless it only
+  drops tests.
 - While the daemon runs, none of its saves changes or drops an attempt that an earlier one had.
 - No save has fewer rounds than the daemon found in the folder, even with a new plan, or than an
   earlier save that succeeded. What follows a save that fails halfway is only tested.
@@ -150,6 +175,17 @@ enough for a fault that comes every time. No number of rounds turns a failure in
 - A folder keeps the laptop that it began with. If a detail that it has is read as different, `run`
   saves nothing and starts no test, and `status` exits with 2. Reading the firmware, and leaving the
   folder's other files alone, are only tested.
+
+**Dropping a test**
+- A drop keeps every attempt, the rounds and the laptop, and adds no test. It never takes out a test
+  that was in a failure or an unfinished attempt, and never turns a failure into a pass.
+- It changes neither the runs nor the standing of a test alone or in a pair, and leaves all together
+  with no runs done.
+- The daemon only runs the tests that its `run` listed, and a folder that has a result never gains a
+  test. So a dropped one isn't started again.
+- A drop is only saved once the socket is listening, and only announced once it's saved.
+- Telling a shorter list from one that's also reordered, the names that are announced, and what the
+  report then shows are only tested.
 
 **Running a trial**
 - No list is recorded or run until `sh -n` has accepted each of its commands. That this runs none of
@@ -177,11 +213,11 @@ enough for a fault that comes every time. No number of rounds turns a failure in
 - There's no verdict until each failure's tests have run in full again, alone and in pairs, apart
   from trials that have a repeatable failure in them.
 - A laptop passes exactly when nothing has failed or is unfinished, and each test, each pair and all
-  together has as many runs of the full time as the folder has rounds. So more rounds never turn a
-  failure into a pass.
+  together has as many runs of the full time as the folder has rounds. For all together, those are
+  since the last drop. So more rounds never turn a failure into a pass.
 - FAILED means that some trial failed twice. INCONCLUSIVE means that something failed, and that no
-  trial failed twice. That last part assumes that the record has only the plan's own trials, which
-  are all that the daemon runs.
+  trial failed twice. That last part assumes that every failure is in one of the plan's own trials,
+  since the daemon runs no others, and drops none that has failed.
 - A failure is unexplained exactly if no blamed part of its trial failed in the same way. Each
   failure gets a row for the report. Choosing its heading, wording and printing it, and getting the
   verdict to `status` are only tested.
@@ -190,7 +226,7 @@ enough for a fault that comes every time. No number of rounds turns a failure in
 
 That a burn-in comes to an end is only tested. The diagnosis is tried on every combination of weak
 spots that four tests can have, and on erratic laptops. The order of the trials and the count of
-runs left are compared with a plain model.
+runs left are compared with a plain model, as rounds are raised and tests are dropped.
 
 The whole daemon runs on a simulated laptop, with power cuts, signals, suspends, stalls, full and
 failing disks, and several callers at once. That covers the list of tests, the socket and who may
