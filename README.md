@@ -154,53 +154,58 @@ stop and a sleep aren't failures.
 
 ## What's proved
 
+An *attempt* is one try at a trial. It's a *failure* if it ends in a test's error or an
+*interruption*: a possible freeze, a 30-second stall, or a test that can't be killed. The *plan* is
+the list of tests and `--time`. A *save* writes the *record* of all this to record.json.
+
 **Remembering**
-- No trial's tests are started unless the latest save succeeded, and says that the trial is running.
-  Every save says so until the trial ends. Unless the daemon ends with an error, its outcome is then
-  saved too.
-- A save writes that very record, to the file that a restart reads, and it reads back the same. The
-  daemon only takes a folder for a new one if that file is missing. That a save outlasts a power
-  cut, and that setting room aside uses a different file, are only tested.
+- No trial begins unless the latest save succeeded, and says that the trial is running. Every save
+  says so until the trial ends. Unless the daemon ends with an error, the outcome is then saved too.
+- A restart reads back the same record that was saved. The daemon only takes a folder for a new one
+  if record.json is missing. That a save outlasts a power cut, and that the file which reserves disk
+  space never replaces the record, are only tested.
 - A restart keeps every attempt, and adds an unfinished one as an interruption. The one exception is
-  a change of plan before there's any result. After one, a change of plan is refused unless it only
-  drops tests.
+  a change of plan before there's any result. Once there's a result, a change of plan is refused
+  unless it only drops tests.
 - While the daemon runs, none of its saves changes or drops an attempt that an earlier one had.
 - No save has fewer rounds than the daemon found in the folder, even with a new plan, or than an
   earlier save that succeeded. What follows a save that fails halfway is only tested.
-- The daemon only confirms a number of rounds once it has saved or synced a record with that number,
-  and raising them changes nothing else in the record. Getting the answer to the right caller, and
-  leaving the trial undisturbed, are only tested.
+- The daemon only confirms a number of rounds once it's saved, and raising them changes nothing else
+  in the record. Getting the answer to the right caller, and leaving the trial undisturbed, are only
+  tested.
 - Each save follows a check that the folder is still the one that this daemon locked. That the check
   notices a folder that was moved or replaced is only tested.
-- A folder keeps the laptop that it began with. If a detail that it has is read as different, `run`
-  saves nothing and starts no test, and `status` exits with 2. Reading the firmware, and leaving the
-  folder's other files alone, are only tested.
+- A folder keeps the laptop that it began with. If the maker, model or serial number is seen to
+  differ, `run` saves nothing and starts no test, and `status` exits with 2. Reading the firmware,
+  and leaving the folder's other files alone, are only tested.
 
 **Dropping a test**
 - A drop keeps every attempt, the rounds and the laptop, and adds no test. It never takes out a test
   that was in a failure or an unfinished attempt, and never turns a failure into a pass.
-- It changes neither the runs nor the standing of a test alone or in a pair, and leaves all together
-  with no runs done.
+- The tests that are left keep their runs and results, alone and in pairs. The trial of all together
+  starts again with no runs done.
 - The daemon only runs the tests that its `run` listed, and a folder that has a result never gains a
   test. So a dropped one isn't started again.
-- A drop is only saved once the socket is listening, and only announced once it's saved.
-- Telling a shorter list from one that's also reordered, the names that are announced, and what the
-  report then shows are only tested.
+- A `run` that can't make its socket drops nothing. A drop is only announced once it's saved.
+- That a shorter list is accepted, and that one which is also reordered is refused, are only tested.
+  So are the names that are announced, and what the report then shows.
 
 **Running a trial**
 - No list is recorded or run until `sh -n` has accepted each of its commands. That this runs none of
   a command is only tested.
 - The daemon tries to start every test of a trial, and no other, before the trial's time begins.
   That a start which fails ends the trial is only tested.
-- A trial only completes if the stopwatch has reached the full time, it saw no sleep or 30-second
-  stall, and each test that was seen to end meanwhile exited with 0. Reading the clocks, and hearing
-  that a test has ended, even in the last second, are only tested. So is all that makes a pipeline's
-  parts count.
+- A trial only completes if the daemon has measured its full time, saw no sleep or 30-second stall,
+  and saw no test's shell exit with anything but 0. Reading the clocks, and hearing that a test has
+  ended, even in the last second, are only tested.
+- **It isn't proved that exit code 0 means that the test's work went well.** Noticing work that's
+  left in the background is only tested. So is the way that a line is rewritten to make its
+  pipelines' parts count. Each can let a failing test pass, as REVIEWS.md shows.
 - A stall that was seen makes the attempt an interruption, whatever else happened in it. Seeing one
   while the tests start or stop, and no longer looking after a request to stop, are only tested.
-- No trial begins until the earlier tests have let go of their lock. If a trial's own tests don't,
-  it's an interruption, unless it was stopped or a command couldn't be run. That a test's processes
-  hold that lock is only tested.
+- No trial begins until a lock shows that all earlier tests have gone. If a trial's own tests don't
+  go, it's an interruption, unless it was stopped or a command couldn't be run. That a test's
+  processes hold that lock is only tested.
 - A daemon takes the laptop's lock before it takes up a folder, and again before it raises the
   rounds after a verdict. That it holds the lock until its next verdict, and that this keeps other
   daemons out, are only tested, and only with one user.
@@ -208,8 +213,8 @@ stop and a sleep aren't failures.
   wait for a request to stop. Noticing that request, and the wait's length, are only tested.
 
 **The diagnosis**
-- A trial is blamed exactly if it has failed twice, with just its own tests running, and no smaller
-  part of it has. So a test is blamed alone only if it failed while running alone.
+- A trial is blamed exactly if it has failed twice itself, and no smaller part of it has. So a test
+  is blamed alone only if it failed while running alone.
 - There's no verdict until each failure's tests have run in full again, alone and in pairs, apart
   from trials that have a repeatable failure in them.
 - A laptop passes exactly when nothing has failed or is unfinished, and each test, each pair and all
@@ -218,9 +223,11 @@ stop and a sleep aren't failures.
 - FAILED means that some trial failed twice. INCONCLUSIVE means that something failed, and that no
   trial failed twice. That last part assumes that every failure is in one of the plan's own trials,
   since the daemon runs no others, and drops none that has failed.
-- A failure is unexplained exactly if no blamed part of its trial failed in the same way. Each
-  failure gets a row for the report. Choosing its heading, wording and printing it, and getting the
-  verdict to `status` are only tested.
+- A failure counts as explained exactly if its trial, or a part of it, is blamed and has had the
+  same kind of failure. The only kinds are errors and interruptions, so one test's errors can explain
+  another's.
+- Each failure gets a row for the report. Choosing its heading, wording and printing it, and getting
+  the verdict to `status` are only tested.
 
 ## What's only tested
 
