@@ -81,3 +81,101 @@ README.md or NOTES.md names each of these, or the rule behind it. I saw them all
   logs/1/a.log had the old command's `not found` above the output of the new one that failed.
 - A relative `--folder` of 120 characters is refused, as its socket's path is too long. `status` on
   a finished folder with such a name says `can't reach the daemon`. A long absolute path works.
+
+## 2027-01-07, a second review, at 75fab87
+
+Three more bugs, of which the first fails a sound laptop. The code hasn't changed since the review
+above, so its two are still open. Its first has a likelier form too, as dash takes `&>` for `&` and
+`>`: `mem: no-such-tool 1G &> mem.txt` is PASSED.
+
+I ran the built program in the same way, and looked where that review didn't. I tried:
+
+- about 70 other shell lines, tests that clean up at SIGTERM or ignore it, and the environment that
+  tests get;
+- tests that end at once, 20 side by side, and four for 40 seconds, with no growth in memory;
+- odd values of `--time`, 17 odd folder names, links and a user's own files inside the folder, and
+  lists with CRLF, other encodings or huge lines;
+- a closed terminal with and without nohup, a standard error that's full, closed or blocked, other
+  signals, and killing the process that watches a test;
+- malformed requests, 130 idle callers, and 150 starts and stops while three callers asked for
+  `status`. None of those stops counted as a freeze;
+- a disk error as a stop is saved, including "no space" injected by strace, and removing the logs or
+  the socket during a trial.
+
+I didn't try a real power cut, a suspend, a disk that's really full, a second user, real firmware or
+bash as /bin/sh.
+
+### Bugs
+
+**1. A test that's piped into `tee` doesn't get its ten seconds to end, so a sound laptop can fail.**
+
+    cat > disk.sh <<'END'
+    mkdir scratch || exit 1
+    trap 'sleep 0.2; echo cleaning up; rmdir scratch' EXIT
+    trap 'exit 0' TERM
+    sleep 5 & wait
+    END
+    printf 'disk: sh disk.sh | tee disk.txt\ncpu: sleep 60\n' > tests.txt
+    burnin run --folder results --tests tests.txt --time 3s
+
+- Right answer: PASSED, as it is without `| tee disk.txt`. The line exits with 0 by hand, twice in
+  a row. NOTES.md gives a test ten seconds to exit, and says that how it exits doesn't count.
+  README.md offers `| tee log` as an example, and says that each part counts as it would on its own.
+- What it did: as attempt 1 ended, the script was cut off before it removed scratch. Attempts 2 and
+  3 then had `disk exited with code 1`. It's FAILED, with disk blamed alone.
+
+**2. Without its socket, a daemon that's at work is reported as a possible freeze.**
+
+With `cpu: sleep 60` and `--time 10s`, remove results/control.sock during attempt 1.
+
+- Right answer: no word of a freeze, since the trial is running. If the daemon can't be reached,
+  `status` and `stop` should say that, and not that it isn't there.
+- What it did: `status` said `The daemon isn't running, and was cut off during cpu alone, started
+  ...: a possible freeze.` `stop` and `extend` said `the daemon isn't running`, while `run` said that
+  a burn-in was under way. The test ran on, and the folder was later PASSED. It took a signal to
+  stop the daemon.
+
+**3. A user's file named `reserve` is destroyed without a word.**
+
+    echo 'laptops to keep back' > reserve
+    echo 'cpu: sleep 60' > tests.txt
+    burnin run --folder . --tests tests.txt --time 1s
+
+- Right answer: the file is kept, or `run` is refused, as it is for a plain file named control.sock.
+  The folder had no burn-in yet. Neither README.md nor NOTES.md gives this name, or says that a new
+  folder has to be empty.
+- What it did: it replaced the file with 64 KB of noise. A `run` that's refused for its socket
+  removes the file too. It takes that very name, so this will be rare.
+
+### For the owner to decide
+
+README.md or NOTES.md names each of these, or the rule behind it. I saw them all.
+
+1. **The ticket's case 6 fails the laptop if the script is run as `sh gpu.sh`.** dash exits with 2
+   for a missing script, so gpu is blamed alone, it's FAILED, and gpu can't be dropped. With
+   `bash gpu.sh` it goes as the ticket says. A missing Python script counts as an error too.
+2. **A laptop that freezes in every trial with one test can be told that it "didn't happen again".**
+   With mem, cpu and gpu, freeze once in each of the four trials that have mem, and in no other.
+   It's `INCONCLUSIVE: something went wrong, but it didn't happen again.`, and nothing is blamed.
+3. **A laptop can be frozen for nearly all of a trial, and pass.** Two stalls of 25 seconds, of the
+   daemon and its test, in a trial of 50 gave `ran its full time`, PASSED and no warning.
+4. **Some sound lines exit with 0 by hand, and are FAILED here,** so trying them first doesn't help:
+   - `openssl enc -aes-256-ctr -pbkdf2 -pass pass:x < /dev/zero | head -c 10M | sha256sum`
+   - `n=$(echo fine | grep error | wc -l) && [ $n = 0 ]`
+5. **More errors are missed, and the laptop is PASSED.** TOOL exits with 1 after a second:
+   - `TOOL | head -n 1`, where TOOL prints a line at first, and then prints its error;
+   - `TOOL | tee gskill.txt & wait $!`, for the `kill` in that name. With mem.txt it's FAILED;
+   - `TOOL | sleep 60 & wait $!` and `if TOOL | sleep 60; then :; else exit 1; fi`. README.md's
+     list of places where a part's error has to wait leaves out `&` and `if`.
+6. **A requested stop counts as a freeze if the disk refuses to save it.** With a limit on the
+   daemon's file size, `stop` said that it couldn't record that, and exited with 2. The next `run`
+   ended INCONCLUSIVE. A single "no space" error was got round, as it should be.
+7. **A copy of the folder that's made during a trial shows a possible freeze,** as a backup would.
+   So does the folder itself after SIGUSR1, SIGUSR2, SIGALRM or SIGPWR, which kill the daemon.
+
+### Smaller things
+
+- `run` exits with 2 if results/logs is a link to somewhere else, or if `--folder` is `@7`. The
+  messages tell the volunteer to edit package.stet.
+- While daemons were starting and stopping, 35 of about 7,900 calls of `status` exited with 2, most
+  with `the connection was lost`, and gave no report.
