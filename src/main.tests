@@ -301,6 +301,44 @@ test "a list is refused if the shell can't parse a line, or can't be asked" {
   })
 }
 
+test "a list is refused if a line ends in the background, or has &>" {
+  on_laptop(() => {
+    line = each(
+      "no-such-tool --cpu 0 &",
+      "sh bad & # later",
+      "no-such-tool 1G &> mem.txt",
+      "sleep 60 &>> mem.txt",
+    )
+
+    write_file("tests", "a: touch ran\nmem: {line}")
+    process = start_command(run_line)
+    expect process.wait_for_exit(5s) == 2
+    expect process.stderr().starts_with(`burnin: "tests": line 2: `)
+    expect process.stderr().contains("> FILE 2>&1") == line.contains("&>")
+    expect commands_started().is_empty() and not io.exists("burn")
+
+    write_file("tests", "a: touch ran\nmem: sleep 60")
+    _ = start_command(run_line)
+    wait(4m)
+    expect ask_status().exit_code == 0
+  })
+}
+
+test "an older folder with such a line keeps its verdict" {
+  on_laptop(() => {
+    line = each("no-such-tool &", "no-such-tool &> mem.txt")
+    older = """
+      \{"plan": \{"tests": [\{"name": "mem", "command": "{line}"}], "trial_time": 60},
+      "attempts": [\{"trial": \{"alone": "mem"}, "started": "2027-01-04T10:00:00Z",
+      "outcome": \{"completed": 60.000871}}]}
+      """
+    write_file("burn/record.json", older)
+    write_file("tests", "mem: {line}")
+    expect start_command(run_line).wait_for_exit(5s) == 2
+    expect read_file("burn/record.json") == older and ask_status().exit_code == 0
+  })
+}
+
 test "a damaged record is refused, and left as it is" {
   on_laptop(() => {
     damaged = each(
