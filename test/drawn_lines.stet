@@ -1,11 +1,12 @@
 // Draws shell lines with pipelines in every kind of place, and runs them in the real shell. Each
 // has to end as it would if its parts counted on their own, having run just the commands that it
-// should.
+// should. A list has to take each of them, and refuse those that the shell wouldn't wait for.
 import error
 import exec
 import io
 import random
 import ../src/pipelines
+import ../src/plan
 
 // A pipeline ends as the last of these that any of its parts does.
 type Ending = fine | error | missing
@@ -13,7 +14,7 @@ type Ending = fine | error | missing
 // A piece of a line, how it should end, and the notes that it should leave, in any order.
 data Piece { text: Text, ending: Ending, notes: List<Text> = [] }
 
-// Words that hold a bar or a keyword that's no part of the line, and what each stands for.
+// Words that hold an operator or a keyword that's no part of the line, and what each stands for.
 const odd_words = [
   ("'a | b'", "a | b"),
   (`"a ' | ) b"`, "a ' | ) b"),
@@ -25,6 +26,8 @@ const odd_words = [
   (`"$(echo ")" | cat)|"`, ")|"),
   ("} done esac", "} done esac"),
   ("é 4>|/dev/null", "é"),
+  (`'&>' "&>" \&\> ${unset:-&>} \&`, "&> &> &> &> &"),
+  (`"$(echo "&>")" "${unset:-'}" $((3 & 1))`, "&> ' 1"),
 ]
 
 fn draw_simple(edit rng: random.Rng) -> Piece {
@@ -44,21 +47,26 @@ fn draw_simple(edit rng: random.Rng) -> Piece {
 fn draw_command(edit rng: random.Rng, depth: Int) -> Piece {
   if depth == 0 or rng.below(2) == 0 { return draw_simple(edit rng) }
   inner = draw_list(edit rng, depth - 1)
-  text = match rng.below(8) {
-    0 => "( {inner.text})"
-    1 => "\{ {inner.text}; } 2>> log"
-    2 => "value=$( {inner.text})"
-    3 => "for do in done; do {inner.text}; done"
-    4 => "case b in (c) ;; a | b) {inner.text};; esac"
-    5 => "if false; then :; elif true; then {inner.text}; fi"
-    6 => "(work() \{ {inner.text}; }; work)"
-    else => {
-      text = "if {inner.text}; then false; else true; fi"
-      return Piece { ..inner, text, ending: opposite(inner.ending) }
-    }
+  if rng.below(8) > 0 {
+    return Piece { ..inner, text: enclose(edit rng, inner.text) }
   }
 
-  Piece { ..inner, text }
+  text = "if {inner.text}; then false; else true; fi"
+  Piece { ..inner, text, ending: opposite(inner.ending) }
+}
+
+// Returns one command that runs the list, and ends as it does.
+fn enclose(edit rng: random.Rng, list: Str) -> Text {
+  closed = if list.ends_with(" &") { copy list } else { "{list};" }
+  match rng.below(7) {
+    0 => "( {list})"
+    1 => "\{ {closed} } 2>> log"
+    2 => "value=$( {list})"
+    3 => "for do in done; do {closed} done"
+    4 => "case b in (c) ;; a | b) {list};; d) :;; esac"
+    5 => "if false; then :; elif true; then {closed} else :; fi"
+    else => "(work() \{ {closed} }; work)"
+  }
 }
 
 fn opposite(ending: Ending) -> Ending {
@@ -160,7 +168,44 @@ fn check_damaged(shell: Str, edit rng: random.Rng) {
   }
 }
 
+fn check_listing(line: Str, is_sound: Bool) {
+  is_taken = (plan.parse("mem: {line}", 1m).tests.size == 1) catch _ { false }
+  if is_taken != is_sound {
+    Console.print(line)
+    fail error.other(if is_sound { "a sound line was refused" } else { "a mistake was taken" })
+  }
+}
+
+// What may come first in a line. Only some shells can read the later ones.
+const openings = ["", "sleep 1 & ", "cat <(a); ", `a=(1 ')'); echo $'\''; `]
+
+// Whether a shell would wait for a line's work can't depend on what's around that work.
+fn check_background(edit rng: random.Rng) {
+  sound = draw_list(edit rng, 2).text
+  opening = openings[rng.below(openings.size)]
+  comment = ["", " ", " # it's &> &", " # later"][rng.below(4)]
+  check_listing("{opening}{sound}{comment}", is_sound: true)
+  check_listing("{opening}{sound} &{comment}", is_sound: false)
+
+  var unwaited = "{sound} &"
+  for _ in 0..rng.below(4) {
+    unwaited = ["", "a; ", "a && ", "a || ", "a | "][rng.below(5)] + enclose(edit rng, unwaited)
+    check_listing("{unwaited}{comment}", is_sound: false)
+    check_listing("{unwaited}; wait{comment}", is_sound: true)
+  }
+
+  pieces = sound.split_text(">> notes").map(piece => copy piece)
+  for at in 1..pieces.size {
+    (before, after) = (pieces[..at].join(">> notes"), pieces[at..].join(">> notes"))
+    redirection = ["&> notes", "&>>notes"][rng.below(2)]
+    check_listing("{opening}{before}{redirection}{after}{comment}", is_sound: false)
+  }
+}
+
 fn main() {
+  var listings = random.new(1)
+  for _ in 0..1000 { check_background(edit listings) }
+
   // On some laptops, /bin/sh is bash.
   for shell in if io.exists("/bin/bash") { ["/bin/sh", "/bin/bash"][..] } else { ["/bin/sh"][..] } {
     for (text, ending, note) in examples {
