@@ -44,8 +44,8 @@
 - `extend` is refused on a laptop that it sees to be a different one, even if the daemon couldn't.
 - If the disk fails `extend`, it exits with 2 and the trial carries on. The rounds stay as they
   were, unless the new number may have reached the record. Then the daemon goes by it, unconfirmed.
-- An older folder keeps its verdict, even one that came from a stray quote or from an error that a
-  pipeline hid.
+- An older folder keeps its verdict, even one that came from a stray quote, from work in the
+  background or from an error that a pipeline hid. `run` still refuses a line that's a mistake today.
 - A laptop can't pass after a failure or an interruption, even one that never came back.
 - Any unfinished attempt is a possible freeze, even if only the daemon was killed.
 - It's also an interruption if the daemon can't run for 30 seconds during a trial, or if a test is
@@ -87,6 +87,9 @@
   then ends with an error. If the disk fails that very save, the folder may have either list.
 - Before a folder's first result, a shorter list is just a new list, and nothing counts as dropped.
 - A command that begins with `#`, `-` or `+` is refused as a mistake in the list.
+- A line's last command may be the last in a group, a loop, any branch, a function that it calls or
+  an assignment's `$(...)`. If the line has syntax that only some shells know, it's the last one
+  that's written. `&>` counts inside `"$(...)"` and backquotes too, but not in a comment.
 - A test's name has only ASCII letters, digits, `-` and `_`. Its command runs in the daemon's
   working folder, with no input. Its log isn't trimmed, and a freeze may lose the end of it.
 - A folder's maker, model and serial number never change, even with a new plan, or if more of them

@@ -23,7 +23,9 @@ on it whenever you like:
     burnin stop --folder results
 
 A list with a mistake, such as a line that /bin/sh can't parse, is refused with the line's number
-before anything is run or recorded.
+before anything is run or recorded. So is a line whose last command is put in the background, since
+the shell wouldn't say how that went. End it with `wait $!`, or leave out the `&`. dash reads `&>`
+as `&` and `>`, so an unquoted `&>` is refused on every laptop. Write `> FILE 2>&1`.
 
 After a freeze or a stop, give the same `run` command again, or have the laptop give it at boot.
 **The folder has to be on a disk that outlasts a restart,** which a live USB system's home usually

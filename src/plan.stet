@@ -1,6 +1,7 @@
 // The volunteer's list of tests, and how long each trial of them lasts.
 import json { Json }
 import time
+import ./syntax
 
 // A name is shown in reports, and is part of a log's file name.
 pub type Name = Text where is_name(it)
@@ -32,6 +33,8 @@ pub type Mistake =
   | no_command(line_number: Int)
   | bad_name(line_number: Int)
   | repeated_name(line_number: Int)
+  | ends_in_background(line_number: Int)
+  | ampersand_redirection(line_number: Int)
 
 pub Mistake is Shown {
   fn text(self) -> LogLine {
@@ -40,6 +43,10 @@ pub Mistake is Shown {
       :no_command(line) => "line {line}: expected a name, a colon and a command"
       :bad_name(line) => "line {line}: a name may only have letters, digits, - and _"
       :repeated_name(line) => "line {line}: an earlier test has the same name"
+      :ends_in_background(line) =>
+        "line {line}: the last command is put in the background, so leave out & or end with wait $!"
+      :ampersand_redirection(line) =>
+        "line {line}: some shells take &> for & and >, so write > FILE 2>&1, or >> FILE 2>&1 to add"
     }
   }
 }
@@ -84,6 +91,10 @@ fn parse_test(line: Str, line_number: Int) -> Test {
   if command.is_blank() or command.trim().get(0) is some('#' | '-' | '+') {
     fail Mistake.no_command(line_number)
   }
+
+  // The shell would exit with 0 at once, whatever became of the work.
+  if syntax.has_ampersand_redirection(command) { fail Mistake.ampersand_redirection(line_number) }
+  if syntax.ends_in_background(command) { fail Mistake.ends_in_background(line_number) }
 
   Test { name, command: command.trim() }
 }

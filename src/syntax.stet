@@ -1,6 +1,7 @@
-// Finds the pipelines in a line that the shell has already parsed. It follows the POSIX grammar
-// just far enough to tell where each part begins and ends.
+// Finds a shell line's pipelines, and what it leaves in the background. It follows the POSIX
+// grammar just far enough to tell where each command begins and ends.
 import scan
+import ./quoting { word_ends }
 
 // Byte offsets in the line.
 pub data Span { start: Size, end: Size }
@@ -10,13 +11,48 @@ pub data Pipeline { parts: List<Span>, is_final: Bool = true, is_in_background: 
 
 // Returns those of two parts or more, or none if the line has syntax that this can't follow.
 pub fn find_pipelines(line: Str) -> List<Pipeline>? {
-  var reader = Reader { line, input: scan.new(line) }
-  reader.list() catch _ { return none }
-  if reader.input.is_at_end() { reader.found } else { none }
+  (found, _) = try read_line(line)
+  found
 }
 
-// `token_end` is where the latest word or operator ended, before any blanks or comment.
-type Reader { line: Str, input: scan.Scanner, token_end: Size = 0, found: List<Pipeline> = [] }
+// Whether the line's last command, on any of its branches, is put in the background.
+pub fn ends_in_background(line: Str) -> Bool {
+  if read_line(line) is some((_, tail)) { return tail.is_in_background }
+
+  // Without the grammar, it goes by the last thing that doesn't just close another.
+  plain = quoting.unquoted(line)
+  words = plain.split_in(ascii_set(" \t;)")).filter(word => not word.is_empty())
+  last = words.last_where(word => not closing_keywords.has(word)) else return false
+  last.ends_with("&") and not last.ends_with("&&")
+}
+
+// Whether the line has bash's &> or &>>. In && and |&, the & is part of another operator.
+pub fn has_ampersand_redirection(line: Str) -> Bool {
+  quoting.unquoted(line).replace("&&", " ").replace("|&", " ").contains("&>")
+}
+
+fn read_line(line: Str) -> (List<Pipeline>, Tail)? {
+  var reader = Reader { line, input: scan.new(line) }
+  tail = reader.list() catch _ { return none }
+  if reader.input.is_at_end() { (reader.found, tail) } else { none }
+}
+
+// What a piece of a line can end with, and so get its exit code from.
+type Tail { is_in_background: Bool = false }
+
+fn Tail.add_branch(edit self, branch: Tail) {
+  if branch.is_in_background { @is_in_background = true }
+}
+
+type Reader {
+  line: Str,
+  input: scan.Scanner,
+  token_end: Size = 0,  // Where the latest word or operator ended, before any blanks or comment.
+  found: List<Pipeline> = [],
+  functions: Map<Text, Tail> = Map(),
+  substitution: Tail = Tail {},  // That of the latest $(...) in the command that's being read.
+}
+
 type UnknownSyntax {}
 
 // Far more than anyone writes. Running out of stack in a trial would be taken for a freeze.
@@ -24,31 +60,35 @@ const max_nesting = 400
 
 const blanks = ascii_set(" \t")
 const digits = ascii_set("0123456789")
-const word_ends = ascii_set(" \t|&;<>()")
+const name_bytes = ascii_set_where(c => c.is_letter() or c.is_digit() or c == '_')
 const closing_keywords = ["}", "then", "elif", "else", "fi", "do", "done", "esac"]
 const redirections = ["<<<", "<<-", "<<", "<&", "<>", "<", ">>", ">&", ">|", ">", "&>>", "&>"]
 
 // Reads commands up to whatever closes them.
-fn Reader.list(edit self) {
+fn Reader.list(edit self) -> Tail {
   max_depth max_nesting
 
   first = @found.size
+  var tail = Tail {}
   while not @is_at_end_of_list() {
     @mark_as_followed(first)
     chain = @found.size
-    @pipeline()
+    tail = @pipeline()
     loop {
       if @eat("||") { @mark_as_followed(chain) } else if not @eat("&&") { break }
-      @pipeline()
+      tail = @pipeline()
     }
 
     if @eat("&") {
       @mark_as_followed(chain)
       for edit pipeline in @found[chain..] { pipeline.is_in_background = true }
+      tail = Tail { is_in_background: true }
     } else if not @rest().starts_with(";;") {
       _ = @eat(";")
     }
   }
+
+  tail
 }
 
 fn Reader.is_at_end_of_list(edit self) -> Bool {
@@ -64,20 +104,21 @@ fn Reader.mark_as_followed(edit self, first: Size) {
 }
 
 // Reads a condition, a loop's body or a substitution, whose failure isn't the end of the line.
-fn Reader.inner_list(edit self) {
+fn Reader.inner_list(edit self) -> Tail {
   first = @found.size
-  @list()
+  tail = @list()
   @mark_as_followed(first)
+  tail
 }
 
-fn Reader.pipeline(edit self) {
+fn Reader.pipeline(edit self) -> Tail {
   first = @found.size
   is_negated = @eat_keyword("!")
-  var parts = List<Span>()
+  var parts = List<Span>(), tail = Tail {}
   loop {
     @skip_blanks()
     start = @input.offset()
-    @command()
+    tail = @command()
     parts.push(Span { start, end: @token_end })
     @skip_blanks()
     if @rest().starts_with("||") or not (@eat("|&") or @eat("|")) { break }
@@ -85,47 +126,73 @@ fn Reader.pipeline(edit self) {
 
   if parts.size > 1 { @found.push(Pipeline { parts }) }
   if is_negated { @mark_as_followed(first) }
+  tail
 }
 
-fn Reader.command(edit self) {
+fn Reader.command(edit self) -> Tail {
   max_depth max_nesting
 
-  if @compound_command() {
+  if @compound_command() is some(tail) {
     while @redirection() {}
-    return
+    return tail
   }
 
-  if not (@redirection() or @word()) { fail UnknownSyntax {} }
-  while @redirection() or @word() {}
+  @substitution = Tail {}
+  name = @simple_command()
+  if not @eat("(") {
+    // With only assignments, a command ends as its last substitution does.
+    called = name else return @substitution
+    return @functions.get(called) else Tail {}
+  }
 
   // That was the name of a function, which may be called from anywhere.
-  if @eat("(") {
-    need(@eat(")"))
-    first = @found.size
-    @command()
-    @mark_as_followed(first)
-  }
+  defined = name else fail UnknownSyntax {}
+  need(@eat(")"))
+  first = @found.size
+  body = @command()
+  @functions[defined] = body
+  @mark_as_followed(first)
+  Tail {}
 }
 
-// Returns false if none comes next.
-fn Reader.compound_command(edit self) -> Bool {
+// Returns the first word that isn't an assignment, if there is one.
+fn Reader.simple_command(edit self) -> Text? {
+  start = @input.offset()
+  var name: Text? = none
+  loop {
+    while @redirection() {}
+    word_start = @input.offset()
+    if not @word() { break }
+    word = @line[word_start..@token_end]
+    if name is none and not is_assignment(word) { name = copy word }
+  }
+
+  need(@token_end > start)
+  name
+}
+
+fn is_assignment(word: Str) -> Bool { word.get(word.bytes.skip(0, name_bytes)) == '=' }
+
+// Returns none if none comes next.
+fn Reader.compound_command(edit self) -> Tail? {
+  var tail = Tail {}
   if @eat("(") {
     if @input.peek_byte() == '(' {
       @skip_arithmetic()
     } else {
-      @list()
+      tail = @list()
       need(@eat(")"))
     }
   } else if @eat_keyword("\{") {
-    @list()
+    tail = @list()
     need(@eat_keyword("}"))
   } else if @eat_keyword("if") {
-    @branches()
+    tail = @branches()
   } else if @eat_keyword("case") {
-    @cases()
+    tail = @cases()
   } else if @eat_keyword("while") or @eat_keyword("until") {
-    @inner_list()
-    @loop_body()
+    _ = @inner_list()
+    tail = @loop_body()
   } else if @eat_keyword("for") {
     need(@word())
     if @eat_keyword("in") {
@@ -133,46 +200,52 @@ fn Reader.compound_command(edit self) -> Bool {
     }
 
     _ = @eat(";")
-    @loop_body()
+    tail = @loop_body()
   } else if @eat_keyword("[[") {
     // In bash, a bar in here isn't a pipe.
     while not @eat_keyword("]]") {
       if not @word() { @skip_char() }
     }
   } else {
-    return false
+    return none
   }
 
-  true
+  tail
 }
 
-fn Reader.branches(edit self) {
+fn Reader.branches(edit self) -> Tail {
+  var tail = Tail {}
   loop {
-    @inner_list()
+    _ = @inner_list()
     need(@eat_keyword("then"))
-    @list()
+    tail.add_branch(@list())
     if not @eat_keyword("elif") { break }
   }
 
-  if @eat_keyword("else") { @list() }
+  if @eat_keyword("else") { tail.add_branch(@list()) }
   need(@eat_keyword("fi"))
+  tail
 }
 
-fn Reader.cases(edit self) {
+fn Reader.cases(edit self) -> Tail {
+  var tail = Tail {}
   need(@word() and @eat_keyword("in"))
   while not @eat_keyword("esac") {
     _ = @eat("(")
     while @word() and @eat("|") {}
     need(@eat(")"))
-    @list()
+    tail.add_branch(@list())
     _ = @eat(";;")
   }
+
+  tail
 }
 
-fn Reader.loop_body(edit self) {
+fn Reader.loop_body(edit self) -> Tail {
   need(@eat_keyword("do"))
-  @inner_list()
+  tail = @inner_list()
   need(@eat_keyword("done"))
+  tail
 }
 
 // Returns false if none comes next.
@@ -214,7 +287,7 @@ fn Reader.piece(edit self, is_quoted: Bool) {
     @skip_arithmetic()
     need(@input.eat(")"))
   } else if @input.eat("$(") {
-    @inner_list()
+    @substitution = @inner_list()
     need(@eat(")"))
   } else if @input.eat("`") {
     while not @input.eat("`") { @skip_escaped_char() }

@@ -24,6 +24,10 @@ done < damaged > bad
 
 # The shell would take these for options of its own.
 printf '%s\n' '--cpu 0' '-x' '+x touch ran' >> bad
+
+# It wouldn't wait for these.
+printf '%s\n' 'no-such-tool --cpu 0 &' 'sh bad & # later' 'no-such-tool 1G &> mem.txt' \
+  'sleep 60 &>> mem.txt' >> bad
 [ "$(wc -l < bad)" -gt 40 ] || { echo "expected more lines to try"; exit 1; }
 
 while read -r line; do

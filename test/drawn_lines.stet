@@ -27,7 +27,7 @@ const odd_words = [
   ("} done esac", "} done esac"),
   ("é 4>|/dev/null", "é"),
   (`'&>' "&>" \&\> ${unset:-&>} \&`, "&> &> &> &> &"),
-  (`"$(echo "&>")" "${unset:-'}" $((3 & 1))`, "&> ' 1"),
+  (`"$(echo "&>")" "${unset:-&>}" $((3 & 1))`, "&> &> 1"),
 ]
 
 fn draw_simple(edit rng: random.Rng) -> Piece {

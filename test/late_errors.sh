@@ -42,6 +42,6 @@ done
 
 # How a test exits once it's told to isn't held against it. Nor are workers that soon finish.
 check told 1s "trap 'exit 3' TERM; sleep 60 & wait" 'ran its full time'
-check brief 1s 'sleep 0.2 &' 'ran its full time'
+check brief 1s 'sleep 0.2 & true' 'ran its full time'
 
 [ ! -e wrong ] || { cat wrong; exit 1; }

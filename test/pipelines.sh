@@ -36,4 +36,12 @@ check 'cpu: sleep 60 | no-such-tool' '2 4 1' 'cpu names a program that is missin
 # How a part exits once it's told to isn't held against it.
 check "cpu: sh -c 'trap \"exit 3\" TERM; sleep 60 & wait' | cat" '0 0 1' ': ran its full time'
 
+# Work in the background is fine if the line waits for it, and so is an & that's no operator.
+check 'mem: sleep 60 & wait' '0 0 1' ': ran its full time'
+check 'mem: sleep 60 > mem.txt 2>&1' '0 0 1' ': ran its full time'
+check 'mem: sleep 0.5 && echo \&' '0 0 1' ': ran its full time'
+if command -v bash > /dev/null; then
+  check "mem: bash -c 'sleep 60 &> mem.txt'" '0 0 1' ': ran its full time'
+fi
+
 [ ! -e wrong ] || { cat wrong; exit 1; }

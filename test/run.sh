@@ -237,7 +237,7 @@ ends_with 2
 status_is 4
 report_has 'cpu names a program that is missing'
 
-echo 'cpu: sleep 60 &' > tests
+echo 'cpu: sleep 60 & true' > tests
 start 1m
 ends_with 2
 status_is 4
