@@ -11,8 +11,29 @@ import ../src/plan
 // A pipeline ends as the last of these that any of its parts does.
 type Ending = fine | error | missing
 
-// A piece of a line, how it should end, and the notes that it should leave, in any order.
-data Piece { text: Text, ending: Ending, notes: List<Text> = [] }
+fn worse(first: Ending, second: Ending) -> Ending {
+  if Int(first) > Int(second) { first } else { second }
+}
+
+// A piece of a line, and what it should do.
+data Piece {
+  text: Text,
+  ending: Ending,
+  notes: List<Text> = [],    // These may be left in any order.
+  settled: Ending = :fine,   // How the test ends whatever comes next, unless it's fine.
+  if_asked: Ending = :fine,  // What's settled too, if the line asks how this piece went.
+}
+
+fn Piece.ask(edit self) { @settled = worse(@settled, @if_asked) }
+
+fn Piece.negated(take self, text: Str) -> Piece {
+  Piece { ..self, text, ending: opposite(@ending), settled: worse(@settled, @if_asked) }
+}
+
+// How a test ends if this is its whole line.
+fn Piece.outcome(self) -> Ending {
+  if @settled is :fine { @ending } else { @settled }
+}
 
 // Words that hold an operator or a keyword that's no part of the line, and what each stands for.
 const odd_words = [
@@ -51,8 +72,12 @@ fn draw_command(edit rng: random.Rng, depth: Int) -> Piece {
     return Piece { ..inner, text: enclose(edit rng, inner.text) }
   }
 
-  text = "if {inner.text}; then false; else true; fi"
-  Piece { ..inner, text, ending: opposite(inner.ending) }
+  inner.negated(match rng.below(4) {
+    0 => "if {inner.text}; then false; else true; fi"
+    1 => "if false; then :; elif {inner.text}; then false; fi"
+    2 => "(while {inner.text}; do exit 1; done)"
+    else => "(until {inner.text}; do exit 0; done; exit 1)"
+  })
 }
 
 // Returns one command that runs the list, and ends as it does.
@@ -81,11 +106,15 @@ fn draw_pipeline(edit rng: random.Rng, depth: Int) -> Piece {
     // No part reads its input, so yes always ends for want of a reader.
     whole.text += ["|", " | ", " | yes | "][rng.below(3)] + part.text
     whole.notes += part.notes
-    if Int(part.ending) > Int(whole.ending) { whole.ending = part.ending }
+    whole.ending = worse(whole.ending, part.ending)
+    whole.settled = worse(whole.settled, part.settled)
+
+    // The line may only be misled by an error that the last part doesn't show.
+    is_serious = whole.ending is :missing or part.ending is :fine
+    whole.if_asked = worse(part.if_asked, if is_serious { whole.ending } else { :fine })
   }
 
-  if rng.below(8) > 0 { return whole }
-  Piece { ..whole, text: "! {whole.text}", ending: opposite(whole.ending) }
+  if rng.below(8) > 0 { whole } else { whole.negated("! {whole.text}") }
 }
 
 fn draw_list(edit rng: random.Rng, depth: Int) -> Piece {
@@ -95,8 +124,11 @@ fn draw_list(edit rng: random.Rng, depth: Int) -> Piece {
     (joint, is_run) =
       [(";", true), ("&&", whole.ending is :fine), ("||", whole.ending is not :fine)][rng.below(3)]
     whole.text += "{joint} {next.text}"
+    if joint == "&&" { whole.ask() }
     if is_run {
       whole.ending = next.ending
+      whole.settled = worse(whole.settled, next.settled)
+      whole.if_asked = next.if_asked
       whole.notes += next.notes
     }
   }
@@ -114,8 +146,8 @@ fn check(shell: Str, line: Piece) {
   }
 
   notes = io.read_text("notes").lines().map(note => copy note).sorted()
-  if ending != line.ending or notes != line.notes.sorted() {
-    Console.print("{shell}: {line.text}\nexpected {line.ending} and {line.notes.sorted()}")
+  if ending != line.outcome() or notes != line.notes.sorted() {
+    Console.print("{shell}: {line.text}\nexpected {line.outcome()} and {line.notes.sorted()}")
     Console.print("but got {ending} and {notes}\n{result.error.utf8_lossy()}")
     fail error.other("a line didn't end as its parts would")
   }
@@ -138,7 +170,18 @@ const examples: List<(Str, Ending, Str)> = [
   ("no-such-tool | grep -q a", :missing, ""),
   ("sh -c 'trap \"\" PIPE; exec yes' | no-such-tool", :missing, ""),
   ("false | (sleep 0.6; echo a > late); cat late >> notes", :fine, "a"),
-  ("while false | cat; do echo a >> notes; break; done", :fine, ""),
+  ("while false | cat; do echo a >> notes; break; done", :error, ""),
+  ("! false | false; echo a >> notes", :fine, "a"),
+  ("! yes | head -n 1 > /dev/null; echo a >> notes", :fine, "a"),
+  ("! false | (sleep 0.2; no-such-tool) | true", :missing, ""),
+  ("if false | cat; true; then echo a >> notes; fi", :fine, "a"),
+  ("true && false | cat || echo a >> notes", :fine, "a"),
+  ("trap 'exit 0' EXIT; false | cat && :", :error, ""),
+  ("(! false | cat) > /dev/null 2>&1 & wait", :error, ""),
+  (`echo a "$(! false | cat)b" >> notes`, :error, "a b"),
+  ("find() \{ false | cat; }; if find; then exit 1; fi", :error, ""),
+  ("(set -o pipefail) && set -o pipefail; ! false | cat", :error, ""),
+  ("(set -o pipefail) && set -o pipefail; ! yes | head -n 1 > /dev/null; :", :fine, ""),
   ("false | cat & wait $!", :error, ""),
   ("yes | cat > /dev/null & kill $!", :fine, ""),
 ]
@@ -214,11 +257,11 @@ fn main() {
 
     var rng = random.new(1)
     for _ in 0..1000 { check_damaged(shell, edit rng) }
-    for round in 0..100 {
+    for round in 0..200 {
       var line = draw_list(edit rng, round % 3)
 
       // After an error, a line's last pipeline only waits a moment to hear of a missing program.
-      if line.ending is :missing { line.text += "; exit" }
+      if line.outcome() is :missing { line.text += "; exit" }
       check(shell, line)
     }
   }
