@@ -69,9 +69,15 @@
 - A test that hasn't exited counts as running, whether or not it's doing anything.
 - The exit code alone says whose error it is. A wrong option counts against the laptop, and 126 or
   127 never does, even from a command that worked earlier.
-- A pipeline's exit code is its first error's, or 126 or 127 if any part gave that. `&&`, `||`, `if`
-  and `set -e` go by it, so in `a | b; c` it's lost, as it is in `a; c`. A part that's killed by a
-  signal is reported by the shell's code for that, such as 139.
+- A pipeline's exit code is its first error's, or 126 or 127 if any part gave that. The rest of the
+  line goes by it, so in `a | b; c` it's lost, as it is in `a; c`. A part that's killed by a signal
+  is reported by the shell's code for that, such as 139.
+- `!`, `if`, `elif`, `while`, `until` and `&&` also ask about a pipeline that gives its exit code to
+  what they ask about: the last in a group, a branch, a loop's body, a function, a pipeline's last
+  part or an assignment's `$(...)`. That then holds each time that the pipeline runs. A single
+  command isn't a pipeline, so `! no-such-tool` passes, as it does by hand.
+- After an error in a pipeline that's asked about, the line runs on until the trial is ended, as for
+  any other error.
 - If a part's error is sure to fail the line, the other parts get 0.3 seconds to end.
 - The first error ends its trial, and counts against the whole trial and not the one test.
 - A trial is skipped once a smaller part of it has failed twice.

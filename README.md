@@ -60,6 +60,11 @@ Each part of a pipeline counts as it would on its own, so `memtester 1G 1 | tee 
 memtester does, and so does `timeout 5 yes | sha256sum`, since timeout exits with 124. A part that
 only ends because a later one has stopped reading is no error.
 
+A line can search a tool's output, as in `! tool | grep FAILURE`. Where `!`, `if`, `elif`, `while`,
+`until` or `&&` asks how a pipeline went, and its last part exits with 0, an earlier part's error is
+the test's error, whatever the line does next. A program that's missing or can't be run there is a
+mistake in the command, however the last part exits.
+
 `status`, `extend` and `stop` use the Unix socket results/control.sock. Another program can send it
 the line `status`, `extend N` or `stop`, and gets one line of JSON. For `extend 3`, that's
 `{"rounds":3}` or `{"error":"..."}`.
@@ -135,13 +140,24 @@ stop and a sleep aren't failures.
   - in a line that has `PIPESTATUS`, ends in a backslash, or redirects five of descriptors 4 to 9;
   - in a line that's nested hundreds deep, or has syntax that only some laptops' /bin/sh knows, such
     as `<(...)`, arrays or `function`.
+- **A line can still fail by hand and pass here,** if it takes a pipeline's error for good news in
+  another way. By hand that's the last part's 0, and here it's the tool's error. Those are the lines:
+  - where `||` comes next, as in `tool | grep FAILURE || exit 0; exit 1`, even inside a condition,
+    as in `if a | grep FAILURE || b | grep FAILURE; then exit 1; fi`;
+  - that read the exit code from `$?`, as in `tool | grep FAILURE; [ $? != 0 ]`;
+  - where the error makes `set -e` leave a subshell or set off a trap, and the line then succeeds;
+  - that ask about a function by way of `eval` or a variable, or before the text that defines it;
+  - that redirect four of descriptors 4 to 9.
+
+  So can any line that wouldn't get as far as failing within `--time`.
 - **Losing a reader is told by SIGPIPE,** or exit code 141, which is never an error before a
   pipeline's last part. A program that exits with a code of its own instead, as Python and `xargs`
   do, counts as an error, so don't put one before `head`.
 - **A part's error may have to wait for the other parts.** It counts at once in a line's last
-  pipeline, or before `&&`. In a loop, a function or `$(...)`, or before `;` or `||`, the shell
-  waits for all the parts, so the error is missed if one of them outlasts the trial. So is an error
-  in a trial's last 0.3 seconds, if another part is still running.
+  pipeline, or before `&&` if nothing else could run. In a loop, a function, a condition or
+  `$(...)`, after `!`, or before `;`, `&` or `||`, the shell waits for all the parts, so the error
+  is missed if one of them outlasts the trial. So is an error in a trial's last 0.3 seconds, if
+  another part is still running.
 - **How a test exits at SIGTERM doesn't count.** So if a tool only reports errors as it finishes,
   give it a run that's shorter than `--time`.
 - **An idle test passes.** One that's paused or deadlocked counts as running, as long as it can be

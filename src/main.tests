@@ -11,6 +11,7 @@ import server/scenarios {
   set_disk_fault, start_command, wait, write_file,
 }
 import ./diagnosis
+import ./pipelines
 import ./record { Outcome, Record }
 import ./trials { Trial }
 
@@ -156,6 +157,26 @@ test "an error in a trial's last moment keeps it from completing" {
     _ = start_command(run_line)
     wait(70s)
     expect outcomes() == [:test_failed("gpu", :exited(1))]
+  })
+}
+
+test "an alarm ends the trial as an exit would, whatever the line does next" {
+  on_laptop(() => {
+    line = "! search | grep FAILURE"
+    write_file("tests", "mem: {line}")
+    (alarm, outcome) = each(
+      ("3\n", Outcome.test_failed("mem", :exited(3))),
+      ("127\n", Outcome.not_run("mem", :no_program)),
+    )
+
+    steps: List<exec.ScriptStep> = [:sleep(30s), :stdout(alarm), :sleep(each(0s, 24h))]
+    script(pipelines.watched(line).script, Script { steps })
+    process = start_command(run_line)
+    wait(31s)
+    is_stopped = each(false, true)
+    if is_stopped { process.signal(:term) }
+    wait(5s)
+    expect outcomes() == if is_stopped { [:stopped] } else { [outcome] }
   })
 }
 

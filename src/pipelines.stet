@@ -1,24 +1,38 @@
 // Makes each part of a pipeline count, where the shell only heeds the last. It wraps each part so
 // that its error is reported to a judge, whose exit code then stands for the pipeline's. The rest
 // of the line goes by that, just as it would by a single command's.
+//
+// A line that asks how a pipeline went could take that error for good news, such as a search that
+// found nothing. So there the judge also raises an alarm, which goes straight to the daemon.
 import ./syntax { Pipeline }
 
-// Returns what to give the shell for a test's command. That's the line as it is if it has no
-// pipeline that can be watched.
-pub fn watched(line: Str) -> Text {
-  found = syntax.find_pipelines(line) else return copy line
-  chosen = found.filter(pipeline => can_watch(pipeline, line))
-  [reports, output, ..] = spare_descriptors(line)[..] else return copy line
-  if chosen.is_empty() { return copy line }
+// What to give the shell for a test's command. If it has alarms, they're all that it writes to its
+// standard output, and the line's own output goes to its standard error.
+pub data Watched { script: Text, has_alarms: Bool = false }
 
-  var text = helpers(reports), done = 0
-  for (at, addition) in chosen.flat_map(it => wrapping(it, reports, output)).sorted_by(it => it.0) {
-    text.add(line[done..at] + addition)
+// The script is the line as it is if it has no pipeline that can be watched.
+pub fn watched(line: Str) -> Watched {
+  unwatched = Watched { script: line }
+  found = syntax.find_pipelines(line) else return unwatched
+  chosen = found.filter(pipeline => can_watch(pipeline, line))
+  spare = spare_descriptors(line)
+  [reports, output, ..] = spare[..] else return unwatched
+  if chosen.is_empty() { return unwatched }
+
+  var script = helpers(reports), done = 0
+  alarms = if chosen.any(pipeline => pipeline.is_asked) { spare.get(2) } else { none }
+  if alarms is some(number) { script.add("exec {number}>&1 >&2; ") }
+  additions = chosen.flat_map(pipeline => wrapping(pipeline, reports, output, alarms))
+  for (at, addition) in additions.sorted_by(it => it.0) {
+    script.add(line[done..at] + addition)
     done = at
   }
 
-  text + line[done..]
+  Watched { script: script + line[done..], has_alarms: alarms is not none }
 }
+
+// Reads a script's alarms. Each is the exit code that the test has earned, whatever it does next.
+pub fn alarms_in(output: [u8]) -> List<Int> { output.words().filter_map(word => word.to_int()) }
 
 // In a wrapped pipeline, `kill $!` and bash's PIPESTATUS would reach the judge and not the parts.
 fn can_watch(pipeline: Pipeline, line: Str) -> Bool {
@@ -35,16 +49,24 @@ fn spare_descriptors(line: Str) -> List<Int> {
 // Returns what to add to the line, and where. The judge reads from descriptor `reports`, and
 // `output` carries the pipeline's own output past it. `&& :` hands on $? without setting off
 // `set -e`.
-fn wrapping(pipeline: Pipeline, reports: Int, output: Int) -> List<(Size, Text)> {
+fn wrapping(pipeline: Pipeline, reports: Int, output: Int, alarms: Int?) -> List<(Size, Text)> {
+  judge = if pipeline.is_asked and alarms is some(number) {
+    "burnin_judge >&{number}"
+  } else {
+    "burnin_judge > /dev/null"
+  }
+
   var additions = List<(Size, Text)>()
   for index, part in pipeline.parts {
-    var opening = "( burnin_part \"$?\" && :; ( ", closing = " ) {reports}>&- {output}>&- )"
+    is_last = index == pipeline.parts.size - 1
+    var opening = "( burnin_part \"$?\" {is_last} && :; ( "
+    var closing = " ) {reports}>&- {output}>&- )"
     if index == 0 {
       opening = " \{ \{ ( burnin_pipeline \"$?\" {pipeline.is_final} && :; {opening}"
     }
 
-    if index == pipeline.parts.size - 1 {
-      closing += " ) {reports}>&1 >&{output} | burnin_judge; } {output}>&1; } "
+    if is_last {
+      closing += " ) {reports}>&1 >&{output} | {judge}; } {output}>&1; } "
     }
 
     additions += [(part.start, opening), (part.end, closing)]
@@ -63,23 +85,30 @@ fn helpers(reports: Int) -> Text {
     `  if "$2"; then IFS=' ' read -r burnin_waiter burnin_rest < /proc/self/stat; fi;`,
     `  return "$1";`,
     `};`,
-    `burnin_part() { trap 'burnin_report "$?"' EXIT; return "$1"; };`,
+    `burnin_part() { trap 'burnin_report "$?"' EXIT; burnin_is_last=$2; return "$1"; };`,
 
     // 141 is SIGPIPE. A part's pipes only close once it has reported, so a cause comes before its
     // effects. The other parts may outlast the trial, so if the line has failed anyway, they only
     // get a moment to report before the waiter is ended.
     `burnin_report() {`,
+    `  if [ "$1" = 0 ] && "$burnin_is_last"; then echo last_is_fine >&REPORTS; fi;`,
     `  case $1 in 0 | 141) return 0;; esac;`,
     `  echo "$1" >&REPORTS; exec >&REPORTS <&- 2> /dev/null;`,
     `  if [ "$burnin_waiter" ]; then (sleep 0.3; echo over && kill -s PIPE "$burnin_waiter") & fi;`,
     `};`,
 
     // A program that's missing or can't be run outranks an error. Otherwise the first one counts.
+    // The judge prints its alarms. It only hears 141 from the last part, or with pipefail.
     `burnin_judge() (`,
-    `  worst=0;`,
+    `  worst=0 is_hidden=false;`,
     `  while IFS= read -r code && [ "$code" != over ]; do`,
-    `    case $worst:$code in 0:* | *:126 | *:127) worst=$code;; esac;`,
+    `    case $worst:$code in`,
+    `      *:last_is_fine) is_hidden=true;;`,
+    `      *:126 | *:127) worst=$code; echo "$code";;`,
+    `      0:*) worst=$code;;`,
+    `    esac;`,
     `  done;`,
+    `  case $worst in 0 | 141) ;; *) if "$is_hidden"; then echo "$worst"; fi;; esac;`,
     `  exit "$worst"`,
     `); `,
   ].join(" ").replace("REPORTS", "{reports}")

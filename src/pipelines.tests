@@ -1,6 +1,6 @@
 test "a line with no pipeline goes to the shell as it is" (line: Text) {
   plain = line.replace("|", each("", "||"))
-  expect watched(plain) == plain
+  expect watched(plain) == Watched { script: plain }
 }
 
 test "so does a line whose pipelines can't be watched" {
@@ -12,9 +12,15 @@ test "so does a line whose pipelines can't be watched" {
     "a 4>f 5>f 6<f 7<f 8>f | b",
   )
 
-  expect watched(line) == line
+  expect watched(line) == Watched { script: line }
 }
 
 test "a kill leaves a pipeline in the foreground watched" {
-  expect watched("a & b | c; kill $!").contains("burnin_judge")
+  expect watched("a & b | c; kill $!").script.contains("burnin_judge")
+}
+
+test "a line only has alarms if it asks about a pipeline, and leaves a descriptor for them" {
+  expect watched("! a 4>f 5>f 6<f | b").has_alarms
+  plain = watched(each("a | b || c", "! a 4>f 5>f 6<f 7<f | b"))
+  expect not plain.has_alarms and plain.script.contains("burnin_judge")
 }

@@ -6,8 +6,12 @@ import ./quoting { word_ends }
 // Byte offsets in the line.
 pub data Span { start: Size, end: Size }
 
-// `is_final` says that if the pipeline fails, so does the line, with nothing more to run.
-pub data Pipeline { parts: List<Span>, is_final: Bool = true, is_in_background: Bool = false }
+pub data Pipeline {
+  parts: List<Span>,
+  is_final: Bool = true,   // If it fails, so does the line, with nothing more to run.
+  is_asked: Bool = false,  // Its exit code goes to !, if, elif, while, until or &&.
+  is_in_background: Bool = false,
+}
 
 // Returns those of two parts or more, or none if the line has syntax that this can't follow.
 pub fn find_pipelines(line: Str) -> List<Pipeline>? {
@@ -37,10 +41,12 @@ fn read_line(line: Str) -> (List<Pipeline>, Tail)? {
   if reader.input.is_at_end() { (reader.found, tail) } else { none }
 }
 
-// What a piece of a line can end with, and so get its exit code from.
-type Tail { is_in_background: Bool = false }
+// What a piece of a line can end with, and so get its exit code from. `pipelines` are positions in
+// the reader's `found`.
+type Tail { pipelines: Set<Size> = Set(), is_in_background: Bool = false }
 
 fn Tail.add_branch(edit self, branch: Tail) {
+  @pipelines.add_all(branch.pipelines)
   if branch.is_in_background { @is_in_background = true }
 }
 
@@ -75,7 +81,14 @@ fn Reader.list(edit self) -> Tail {
     chain = @found.size
     tail = @pipeline()
     loop {
-      if @eat("||") { @mark_as_followed(chain) } else if not @eat("&&") { break }
+      if @eat("||") {
+        @mark_as_followed(chain)
+      } else if @eat("&&") {
+        @mark_as_asked(tail)
+      } else {
+        break
+      }
+
       tail = @pipeline()
     }
 
@@ -103,6 +116,15 @@ fn Reader.mark_as_followed(edit self, first: Size) {
   for edit pipeline in @found[first..] { pipeline.is_final = false }
 }
 
+fn Reader.mark_as_asked(edit self, tail: Tail) {
+  for at in tail.pipelines { @found[at].is_asked = true }
+}
+
+fn Reader.condition(edit self) {
+  tail = @inner_list()
+  @mark_as_asked(tail)
+}
+
 // Reads a condition, a loop's body or a substitution, whose failure isn't the end of the line.
 fn Reader.inner_list(edit self) -> Tail {
   first = @found.size
@@ -124,8 +146,16 @@ fn Reader.pipeline(edit self) -> Tail {
     if @rest().starts_with("||") or not (@eat("|&") or @eat("|")) { break }
   }
 
-  if parts.size > 1 { @found.push(Pipeline { parts }) }
-  if is_negated { @mark_as_followed(first) }
+  if parts.size > 1 {
+    tail.pipelines.add(@found.size)
+    @found.push(Pipeline { parts })
+  }
+
+  if is_negated {
+    @mark_as_followed(first)
+    @mark_as_asked(tail)
+  }
+
   tail
 }
 
@@ -191,7 +221,7 @@ fn Reader.compound_command(edit self) -> Tail? {
   } else if @eat_keyword("case") {
     tail = @cases()
   } else if @eat_keyword("while") or @eat_keyword("until") {
-    _ = @inner_list()
+    @condition()
     tail = @loop_body()
   } else if @eat_keyword("for") {
     need(@word())
@@ -216,7 +246,7 @@ fn Reader.compound_command(edit self) -> Tail? {
 fn Reader.branches(edit self) -> Tail {
   var tail = Tail {}
   loop {
-    _ = @inner_list()
+    @condition()
     need(@eat_keyword("then"))
     tail.add_branch(@list())
     if not @eat_keyword("elif") { break }

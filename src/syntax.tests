@@ -47,6 +47,36 @@ test "a pipeline is final only if its failure ends the line" {
   expect not pipelines_in(followed.replace("P", "x | y"))[0].is_final
 }
 
+test "a pipeline is asked about only if its own exit code goes to a question" {
+  asked = [
+    "! P",
+    "a || P && b",
+    "if a; P; then b; fi",
+    "if a; then b; elif P; then c; fi",
+    "until a && P; do b; done",
+    "! a | (P)",
+    "a=1 b=$(P) > f && c",
+    "f() (P); while A=1 f; do a; done",
+  ]
+
+  unasked = [
+    "a && P",
+    "P || a && b",
+    "if P; a; then b; fi",
+    "while a; do P; done",
+    "! (P) | a",
+    "if [ $(P) ]; then a; fi",
+    "a=$(P) b && c",
+    "a=$(P); b=1 && c",
+    "f() (P) && f",
+    "! (P &)",
+  ]
+
+  for line in asked[..] + unasked {
+    expect pipelines_in(line.replace("P", "x | y"))[0].is_asked == asked.has(line)
+  }
+}
+
 test "syntax that only some shells have isn't guessed at" {
   line = each(
     "a <(b) | c",

@@ -182,6 +182,13 @@ fn Workload.keep_running(edit self, trial_time: Duration) -> Outcome {
       }
   }
 
+  // Nor is an alarm.
+  claim if result is :completed(_) {
+    every children.Children<Name>.next(_) returned event {
+      if event is some(:output(_, bytes)) { pipelines.alarms_in(bytes).is_empty() }
+    }
+  }
+
   // A test that has finished is started again before the daemon waits any longer.
   claim before children.Children<Name>.wait(_) {
     after children.Children<Name>.next(_) returned some(_) { Workload.start_idle_tests returned _ }
@@ -198,7 +205,7 @@ fn Workload.keep_running(edit self, trial_time: Duration) -> Outcome {
     if is_stop_requested() { return :stopped }
     if watch.advance(stopwatch.read_clocks()) is some(interruption) { return interruption }
     while @commands.next() is some(event) {
-      if event is :exited(name, ending) and trouble_in(name, ending) is some(trouble) {
+      if ending_in(event) is some((name, ending)) and trouble_in(name, ending) is some(trouble) {
         return if stop_follows_soon() { :stopped } else { trouble }
       }
     }
@@ -257,7 +264,7 @@ spec fn is_watched(test: Test) -> Bool { children.Children<Name>.add(_, test.nam
 
 fn Workload.start(self, test: Test) -> exec.StartResult {
   claim before exec.start(command, _) {
-    command == exec.any_shell("/bin/sh", pipelines.watched(test.command))
+    command == exec.any_shell("/bin/sh", pipelines.watched(test.command).script)
   }
 
   claim result is :failed(_) or exec.start called
@@ -268,16 +275,36 @@ fn Workload.start(self, test: Test) -> exec.StartResult {
     :failed(reason) => return :failed(reason)
   }
 
+  watched = pipelines.watched(test.command)
+  log = exec.Stdio.file("{@logs}/{test.name}.log", :append)
+  (output, errors): (exec.Stdio, exec.Stdio) = if watched.has_alarms {
+    (:pipe, log)
+  } else {
+    (log, :same_as_output)
+  }
+
   options = exec.Start {
-    output: :file("{@logs}/{test.name}.log", :append),
-    error: :same_as_output,
+    output,
+    error: errors,
     extra_fds: [inherited.id()],
     input_permit: exec.any_input(),  // Any descriptor counts as input, even this lock.
     // Nothing that a test starts may live on into a trial that it isn't part of.
     group: :tree(straggler_time),
   }
 
-  exec.start(exec.any_shell("/bin/sh", pipelines.watched(test.command)), options)
+  exec.start(exec.any_shell("/bin/sh", watched.script), options)
+}
+
+// An alarm counts as the test's exit, though its line may still be running.
+fn ending_in(event: children.Event<Name>) -> (Name, exec.RunResult)? {
+  match event {
+    :exited(name, ending) => (name, ending)
+    :output(name, bytes) => {
+      code = try pipelines.alarms_in(bytes).first()
+      (name, exec.RunResult { status: :exited(code) })
+    }
+    :error(_, _) | :writable(_) => none
+  }
 }
 
 // Says what's wrong with how a command ended, or none if it finished well.

@@ -136,14 +136,21 @@ fn draw_list(edit rng: random.Rng, depth: Int) -> Piece {
   whole
 }
 
+table ending_of(status: exec.ExitStatus) -> Ending {
+  :exited(0)         => :fine
+  :exited(126 | 127) => :missing
+  else               => :error
+}
+
 fn check(shell: Str, line: Piece) {
   io.save("notes", "", durable: false)
-  result = exec.run(exec.any_shell(shell, pipelines.watched(line.text)), timeout: 30s)
-  ending: Ending = match result.status {
-    :exited(0) => :fine
-    :exited(126 | 127) => :missing
-    else => :error
-  }
+  watched = pipelines.watched(line.text)
+  result = exec.run(exec.any_shell(shell, watched.script), timeout: 30s)
+
+  // Pipelines that run side by side may raise their alarms in any order.
+  alarms = if watched.has_alarms { pipelines.alarms_in(result.unchecked_output) } else { [] }
+  ending =
+    alarms.map(code => ending_of(:exited(code))).max_by(it => Int(it)) else ending_of(result.status)
 
   notes = io.read_text("notes").lines().map(note => copy note).sorted()
   if ending != line.outcome() or notes != line.notes.sorted() {
@@ -205,7 +212,7 @@ fn check_damaged(shell: Str, edit rng: random.Rng) {
   }
 
   line = chars.map(char => "{char}").join("")
-  if can_parse(shell, line) and not can_parse(shell, pipelines.watched(line)) {
+  if can_parse(shell, line) and not can_parse(shell, pipelines.watched(line).script) {
     Console.print("{shell}: {line}")
     fail error.other("a line no longer parses once it's watched")
   }
