@@ -547,6 +547,25 @@ test "a freeze that the laptop comes back from counts, though the trial's time h
   })
 }
 
+test "a hang makes the trial that much longer, and is no failure" {
+  on_laptop(() => {
+    write_file("tests", "mem: sleep 600")
+    (time, hang, count) = each((10s, 20s, 1), (50s, 25s, 2))
+    _ = start_command("run --folder burn --tests tests --time {time}")
+    for _ in 0..count {
+      wait(1s)
+      main_host().pause(hang)
+      wait(hang)
+    }
+
+    // It may end a second early or late for each hang.
+    wait(time - 2s * count)
+    expect outcomes().is_empty()
+    wait(2s * count + 100ms)
+    expect outcomes() is [:completed(_)] and ask_status().exit_code == 0
+  })
+}
+
 test "a freeze while the tests are starting counts too" {
   on_laptop(() => {
     // Taking the tests' lock while the record is being saved holds the daemon at its first start.
