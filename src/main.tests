@@ -566,6 +566,47 @@ test "a hang makes the trial that much longer, and is no failure" {
   })
 }
 
+// In milliseconds, how long the laptop works, and for how long it then hangs.
+type Work = Int where 1 <= it <= 2000
+type Hang = Int where 0 <= it <= 29_700
+type Spells = List<(Work, Hang)> where it.size <= 8
+
+test "however the laptop hangs, a pass takes the trial's time in work, and little more" (
+  spells: Spells,
+) {
+  on_laptop(() => {
+    write_file("tests", "mem: sleep 600")
+    _ = start_command(run_line)
+
+    // The most and the least of the time so far that may count.
+    var most = 0s, least = 0s
+    for (work_ms, hang_ms) in spells {
+      (work, hang) = (Duration.from_ms(work_ms), Duration.from_ms(hang_ms))
+      wait(work)
+      main_host().pause(hang)
+      wait(hang)
+      most += work + if hang >= 5s { 1s } else { hang }
+      least += work + if hang >= 4.7s { -1s } else { hang }
+    }
+
+    wait(1m - most - 100ms)
+    expect outcomes().is_empty()
+    wait(most - least + 200ms)
+    expect outcomes() is [:completed(_)] and ask_status().exit_code == 0
+  })
+}
+
+test "whenever it begins, a hang of 30 seconds is a freeze, and one that's a little shorter isn't" {
+  on_laptop(() => {
+    _ = start_command(run_line)
+    wait(1s + 110ms * each(0..10))
+    hang = each(29.7s, 30s, 31s)
+    main_host().pause(hang)
+    wait(40s)
+    expect if hang >= 30s { outcomes() is [:stalled(_)] } else { outcomes().is_empty() }
+  })
+}
+
 test "a freeze while the tests are starting counts too" {
   on_laptop(() => {
     // Taking the tests' lock while the record is being saved holds the daemon at its first start.

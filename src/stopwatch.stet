@@ -33,6 +33,10 @@ pub fn Stopwatch.elapsed(self) -> Duration { @latest.awake - @began.awake }
 pub fn Stopwatch.advance(edit self, now: Reading) -> Outcome? {
   claim @latest == now and @began == old @began
 
+  // None of a hang of five seconds counts, and all other time does.
+  spec passed = now.awake - (old @latest).awake
+  claim @elapsed() == old @elapsed() + if passed >= 5s { 0s } else { passed }
+
   // Half a minute without a look is a freeze, and nothing else is.
   claim (result is some(:stalled(_))) == (now.awake - old @latest.awake >= 30s)
   claim result is none | some(:stalled(_) | :slept)
