@@ -27,6 +27,8 @@
 12. A dropped test is never started again in that folder.
 13. The tests that are left after a drop keep the runs that they have done alone and in pairs with
     each other.
+14. Time that the laptop spent in a hang of five seconds or more never counts towards a pass, beyond
+   a second for each hang.
 
 ## Other rules
 

@@ -56,6 +56,11 @@ whether or not the daemon is running. It exits with the verdict:
 A test fails by exiting with an error. One that exits with 0 is started again until the time is up,
 and whatever is still running then gets SIGTERM. Output goes to results/logs/ATTEMPT/NAME.log.
 
+If the laptop hangs, so that the daemon can't run for **five seconds** or more, that time doesn't
+count towards `--time`, and the trial runs that much longer. Such hangs are no failure, however many
+there are, but one of **30 seconds** is a freeze. The daemon looks at the clock four times a second,
+so a hang that's within a quarter of a second of either limit may be taken to have reached it.
+
 Each part of a pipeline counts as it would on its own, so `memtester 1G 1 | tee log` fails if
 memtester does, and so does `timeout 5 yes | sha256sum`, since timeout exits with 124. A part that
 only ends because a later one has stopped reading is no error.
@@ -214,8 +219,10 @@ the list of tests and `--time`. A *save* writes the *record* of all this to reco
 - The daemon tries to start every test of a trial, and no other, before the trial's time begins.
   That a start which fails ends the trial is only tested.
 - A trial only completes if the daemon has measured its full time, saw no sleep or 30-second stall,
-  and saw no test's shell exit with anything but 0. Reading the clocks, and hearing that a test has
-  ended, even in the last second, are only tested.
+  saw no test's shell exit with anything but 0, and heard of no error in a pipeline that the line
+  asks about. A gap of five seconds or more between two looks at the clock adds nothing to that
+  time, and any shorter one counts in full. Reading the clocks, and hearing of an error or that a
+  test has ended, even in the last second, are only tested.
 - **It isn't proved that exit code 0 means that the test's work went well.** Noticing work that's
   left in the background is only tested. So is the way that a line is rewritten to make its
   pipelines' parts count. Each can let a failing test pass, as REVIEWS.md shows.

@@ -13,6 +13,7 @@ import server/scenarios {
 import ./diagnosis
 import ./pipelines
 import ./record { Outcome, Record }
+import ./stopwatch
 import ./trials { Trial }
 
 with scenarios
@@ -183,11 +184,14 @@ test "an alarm ends the trial as an exit would, whatever the line does next" {
 test "a trial runs on until a test's exit is heard, for two minutes at most" {
   on_laptop(() => {
     write_file("tests", "cpu: spin")
-    looks = each(5, 120)
-    for _ in 0..looks { Machine.process.answer_next(:failed(:missing)) }
+    overtime = each(5s, 2m)
+    for _ in 0..overtime.ms() / stopwatch.tick.ms() {
+      Machine.process.answer_next(:failed(:missing))
+    }
+
     _ = start_command(run_line)
     wait(4m)
-    expect outcomes() == [:completed(1m + 1s * looks)]
+    expect outcomes() == [:completed(1m + overtime)]
   })
 }
 
@@ -577,6 +581,7 @@ test "however the laptop hangs, a pass takes the trial's time in work, and littl
   on_laptop(() => {
     write_file("tests", "mem: sleep 600")
     _ = start_command(run_line)
+    while commands_started().is_empty() { wait(1ms) }
 
     // The most and the least of the time so far that may count.
     var most = 0s, least = 0s

@@ -1,10 +1,14 @@
-// Measures how long a trial has run without a break. The daemon looks at the clocks about once a
-// second, so a long gap between two looks means that the laptop wasn't working.
+// Measures how long a trial has run without a break. The daemon keeps looking at the clocks, so a
+// long gap between two looks means that the laptop wasn't working.
 import tasks
 import unix
 import ./record { Outcome }
 
-pub const tick = 1s
+// How often it looks. A gap can be this much longer than the hang that's in it.
+pub const tick = 250ms
+
+// A gap this long is a hang. The tests may not have run in it either, so it doesn't count.
+const shortest_hang = 5s
 
 // A laptop that doesn't let the daemon run for this long has frozen, even if it then recovers.
 const longest_gap = 30s
@@ -23,19 +27,21 @@ pub fn read_clocks() -> Reading {
   }
 }
 
-pub type Stopwatch { pub readonly began: Reading, pub readonly latest: Reading }
+pub type Stopwatch { pub readonly latest: Reading, pub readonly elapsed: Duration }
 
-pub fn Stopwatch.new(now: Reading) -> Stopwatch { Stopwatch { began: now, latest: now } }
+pub fn Stopwatch.new(now: Reading) -> Stopwatch {
+  claim result.latest == now and result.elapsed == 0s
 
-pub fn Stopwatch.elapsed(self) -> Duration { @latest.awake - @began.awake }
+  Stopwatch { latest: now, elapsed: 0s }
+}
 
 // Takes the next reading. Returns the trial's outcome if there has been a break since the last.
 pub fn Stopwatch.advance(edit self, now: Reading) -> Outcome? {
-  claim @latest == now and @began == old @began
+  claim @latest == now
 
   // None of a hang of five seconds counts, and all other time does.
   spec passed = now.awake - (old @latest).awake
-  claim @elapsed() == old @elapsed() + if passed >= 5s { 0s } else { passed }
+  claim @elapsed == old @elapsed + if passed >= 5s { 0s } else { passed }
 
   // Half a minute without a look is a freeze, and nothing else is.
   claim (result is some(:stalled(_))) == (now.awake - old @latest.awake >= 30s)
@@ -49,6 +55,7 @@ pub fn Stopwatch.advance(edit self, now: Reading) -> Outcome? {
   gap = now.awake - @latest.awake
   asleep = now.since_boot - @latest.since_boot - gap
   @latest = now
+  if gap < shortest_hang { @elapsed += gap }
   if gap >= longest_gap { :stalled(gap) } else if asleep >= shortest_sleep { :slept } else { none }
 }
 

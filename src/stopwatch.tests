@@ -5,8 +5,13 @@ fn reading(awake: Duration, asleep: Duration = 0s) -> Reading {
 test "a busy laptop may be late, but half a minute is a freeze" {
   var watch = Stopwatch.new(reading(0s))
   expect watch.advance(reading(29s)) is none and watch.advance(reading(58s)) is none
-  expect watch.elapsed() == 58s
   expect watch.advance(reading(88s)) == :stalled(30s)
+}
+
+test "a gap of five seconds doesn't count, and a shorter one does" {
+  var watch = Stopwatch.new(reading(0s))
+  for awake in [4.9s, 9.9s, 38s, 39s] { expect watch.advance(reading(awake)) is none }
+  expect watch.elapsed == 5.9s
 }
 
 test "a sleep is a break, but it isn't a freeze and doesn't hide one" {

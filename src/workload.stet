@@ -174,7 +174,7 @@ spec fn was_unbroken() -> Bool {
 fn Workload.keep_running(edit self, trial_time: Duration) -> Outcome {
   // The time is the stopwatch's, and no test's ending is overlooked.
   claim if result is :completed(ran_for) {
-    (any Stopwatch.advance(watch, _) returned _ { watch.elapsed() == ran_for })
+    (any Stopwatch.advance(watch, _) returned _ { watch.elapsed == ran_for })
       and last children.Children<Name>.next returned none
       and every children.Children<Name>.next(_) returned event {
         event is not some(:exited(_, _))
@@ -199,7 +199,7 @@ fn Workload.keep_running(edit self, trial_time: Duration) -> Outcome {
   // The time only begins once they're all running.
   var watch = Stopwatch.new(stopwatch.read_clocks())
   loop {
-    time_left = trial_time - watch.elapsed()
+    time_left = trial_time - watch.elapsed
     pause = if time_left > 0s { min(time_left, stopwatch.tick) } else { stopwatch.tick }
     tasks.limit_waits(pause, () => @commands.wait())
     if is_stop_requested() { return :stopped }
@@ -212,9 +212,9 @@ fn Workload.keep_running(edit self, trial_time: Duration) -> Outcome {
 
     // If a test has just exited, the trial runs on until it's known how. Other tests may keep
     // exiting meanwhile, so that has a limit.
-    overtime = watch.elapsed() - trial_time
+    overtime = watch.elapsed - trial_time
     if overtime >= 0s and (overtime >= dying_time or not @has_unheard_exit()) {
-      return :completed(watch.elapsed())
+      return :completed(watch.elapsed)
     }
 
     // A test that has finished well goes round again, so that the overlap lasts.
