@@ -1,5 +1,5 @@
 test "a line with no pipeline goes to the shell as it is" (line: Text) {
-  plain = line.replace("|", each("", "||"))
+  plain = line.replace("|", each("", " ||"))  // The space keeps a backslash from escaping a bar.
   expect watched(plain) == Watched { script: plain }
 }
 
