@@ -14,3 +14,9 @@ limits test/drawn_lines.stet
   may edit notes
   may run /bin/sh -c *, /bin/bash -c *
   only test/drawn_lines may use programs
+
+limits test/drawn_stops.stet
+  may read /bin/bash
+  may edit notes, cleaner
+  may run /bin/sh -c *, /bin/bash -c *
+  only test/drawn_stops may use programs
