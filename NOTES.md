@@ -80,6 +80,7 @@
   command isn't a pipeline, so `! no-such-tool` passes, as it does by hand.
 - After an error in a pipeline that's asked about, the line runs on until the trial is ended, as for
   any other error.
+- A test's log may say `Terminated` for each later part of a pipeline that SIGTERM ended.
 - If a part's error is sure to fail the line, the other parts get 0.3 seconds to end.
 - The first error ends its trial, and counts against the whole trial and not the one test.
 - A trial is skipped once a smaller part of it has failed twice.

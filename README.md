@@ -163,6 +163,15 @@ stop and a sleep aren't failures.
   `$(...)`, after `!`, or before `;`, `&` or `||`, the shell waits for all the parts, so the error
   is missed if one of them outlasts the trial. So is an error in a trial's last 0.3 seconds, if
   another part is still running.
+- **Not every part can print as it cleans up.** At a trial's end or a stop, each part of a pipeline
+  has ten seconds between SIGTERM and SIGKILL, and what it prints to a part that has ended is thrown
+  away. But printing kills it with SIGPIPE:
+  - in the pipelines above that only count by their last part, if SIGTERM has ended the next part;
+  - if the next part had already ended by itself, as `head` does;
+  - if it prints into `$(...)` or backquotes, as a single command there would.
+
+  It may have to wait for a next part that's still there and isn't reading. And if one part's error
+  fails the line, the others are killed about a second later, with no SIGTERM.
 - **How a test exits at SIGTERM doesn't count.** So if a tool only reports errors as it finishes,
   give it a run that's shorter than `--time`.
 - **An idle test passes.** One that's paused or deadlocked counts as running, as long as it can be

@@ -59,7 +59,8 @@ fn wrapping(pipeline: Pipeline, reports: Int, output: Int, alarms: Int?) -> List
   var additions = List<(Size, Text)>()
   for index, part in pipeline.parts {
     is_last = index == pipeline.parts.size - 1
-    var opening = "( burnin_part \"$?\" {is_last} && :; ( "
+    place = if index == 0 { "first" } else if is_last { "last" } else { "middle" }
+    var opening = "( burnin_part \"$?\" {place} && :; ( "
     var closing = " ) {reports}>&- {output}>&- )"
     if index == 0 {
       opening = " \{ \{ ( burnin_pipeline \"$?\" {pipeline.is_final} && :; {opening}"
@@ -81,19 +82,36 @@ fn helpers(reports: Int) -> Text {
   [
     // The subshell that waits for the parts says how the last one ended, and that all is over.
     `burnin_pipeline() {`,
+    `  burnin_traps=$(trap);`,
     `  trap 'echo "$?" >&REPORTS; echo over >&REPORTS' EXIT; burnin_waiter=;`,
     `  if "$2"; then IFS=' ' read -r burnin_waiter burnin_rest < /proc/self/stat; fi;`,
     `  return "$1";`,
     `};`,
-    `burnin_part() { trap 'burnin_report "$?"' EXIT; burnin_is_last=$2; return "$1"; };`,
+
+    // A wrapper says "Terminated" when SIGTERM ends its part, and by then nobody may be reading.
+    `burnin_part() {`,
+    `  trap 'burnin_report "$?"' EXIT; burnin_place=$2;`,
+    `  if [ "$2" != first ]; then burnin_trap burnin_drain TERM; burnin_trap : PIPE; fi;`,
+    `  return "$1";`,
+    `};`,
+
+    // If the line ignores a signal, a trap would keep the part from ignoring it too.
+    `burnin_trap() {`,
+    `  case $burnin_traps in *"-- '' $2"* | *"-- '' SIG$2"*) ;; *) trap "$1" "$2";; esac;`,
+    `};`,
+
+    // Once SIGTERM has ended a part, its wrapper reads on in its place until the earlier parts have
+    // ended too. They'd otherwise die of SIGPIPE if they printed as they cleaned up.
+    `burnin_drain() { trap '' TERM; trap - EXIT; exec > /dev/null 2>&1; command -p cat; exit; };`,
 
     // 141 is SIGPIPE. A part's pipes only close once it has reported, so a cause comes before its
     // effects. The other parts may outlast the trial, so if the line has failed anyway, they only
     // get a moment to report before the waiter is ended.
     `burnin_report() {`,
-    `  if [ "$1" = 0 ] && "$burnin_is_last"; then echo last_is_fine >&REPORTS; fi;`,
+    `  exec 2> /dev/null;`,
+    `  if [ "$burnin_place:$1" = last:0 ]; then echo last_is_fine >&REPORTS; fi;`,
     `  case $1 in 0 | 141) return 0;; esac;`,
-    `  echo "$1" >&REPORTS; exec >&REPORTS <&- 2> /dev/null;`,
+    `  echo "$1" >&REPORTS; exec >&REPORTS <&-;`,
     `  if [ "$burnin_waiter" ]; then (sleep 0.3; echo over && kill -s PIPE "$burnin_waiter") & fi;`,
     `};`,
 
