@@ -513,6 +513,28 @@ test "a caller that stalls or talks nonsense doesn't hold up the others" {
   })
 }
 
+const out_of_reach =
+  "the daemon is running, but can't be reached: its socket is gone, " + "so stop it with SIGTERM"
+
+test "a daemon whose socket was removed carries on, and isn't taken for a freeze" {
+  on_laptop(() => {
+    write_file("tests", "mem: sleep 60")
+    process = start_command("run --folder burn --tests tests --time 10s")
+    wait(2s)
+    with_socket = ask_status()
+    io.remove("burn/control.sock")
+    expect ask_status() == with_socket
+    expect with_socket.exit_code == 4 and with_socket.stdout.contains("Running now: mem alone")
+    expect ask_to_stop() == refusal(out_of_reach) and ask_for(2) == refusal(out_of_reach)
+
+    wait(10s)
+    expect ask_status().exit_code == 0 and saved().rounds == 1 and outcomes().size == 1
+    expect ask_to_stop() == refusal(out_of_reach)
+    process.signal(:term)
+    expect process.wait_for_exit(1s) == 0
+  })
+}
+
 test "a stop that couldn't be recorded isn't confirmed" {
   on_laptop(() => {
     process = start_command(run_line)

@@ -135,6 +135,45 @@ ends_with 2
 await is_gone "$(cat pid)"
 cmp -s earlier/record.json replaced/record.json || fail "it saved to a folder that wasn't its own"
 
+# Without its socket a daemon is still seen to be there, and a killed one isn't, though its test is.
+asks() {
+  code=0
+  "$PROGRAM" "$@" --folder "$folder" > report 2>&1 || code=$?
+  [ "$code" = 2 ] || fail "expected $1 to exit with 2, but got $code"
+}
+
+folder=unreachable
+echo 'mem: echo $PPID > parent; echo $$ > pid; exec sleep 60' > tests
+rm -f pid
+start 4s
+await test -s pid
+rm unreachable/control.sock
+status_is 4
+report_has 'Running now: mem alone'
+for request in stop 'extend --rounds 2'; do
+  asks $request
+  report_has "the daemon is running, but can't be reached"
+done
+await status_is 0
+kill "$daemon"
+ends_with 0
+
+folder=killed
+rm pid
+start 1m
+await test -s pid
+kill -STOP "$(cat parent)"
+kill -KILL "$daemon"
+ends_with 137
+for _ in with without; do
+  status_is 4
+  report_has 'cut off during mem alone.*a possible freeze'
+  asks stop
+  report_has "the daemon isn't running"
+  rm -f killed/control.sock
+done
+kill -KILL "$(cat pid)" "$(cat parent)"
+
 # Another folder has to wait for the first one's verdict, and no longer.
 folder=one
 echo 'cpu: touch first; sleep 60' > tests
