@@ -1085,6 +1085,88 @@ test "however daemons come and go, one works at a time, and an idle laptop takes
   })
 }
 
+type Mishap = start | start_refused | kill | terminate | remove_socket | slow_disk | none_at_all
+type Pause = Int where 0 <= it <= 3000
+type Mishaps = List<(Mishap, Pause)> where it.size <= 12
+
+// The number of the attempt that the record calls running, and whether its daemon is still there.
+fn open_attempt(daemons: [scenarios.HostProcess]) -> (Int, Bool)? {
+  if read_file("burn/record.json") is none or saved().running is none { return none }
+  number = saved().attempts.size + 1
+  (number, daemons.any(it => it.exit_code() is none and it.stderr().contains("attempt {number},")))
+}
+
+test "whatever happens, an open attempt is a possible freeze exactly if its daemon has gone" (
+  mishaps: Mishaps,
+) {
+  on_laptop(() => {
+    var daemons: List<scenarios.HostProcess> = [start_command(run_line)]
+    wait(1s)
+    for (mishap, pause_ms) in mishaps {
+      match mishap {
+        :start => daemons.push(start_command(run_line))
+        :start_refused => daemons.push(start_command("run --folder burn --tests tests --time 2m"))
+        :kill | :terminate => for daemon in daemons {
+          if daemon.exit_code() is none {
+            daemon.signal(if mishap is :kill { :kill } else { :term })
+          }
+        }
+        :remove_socket => io.remove("burn/control.sock", durable: false)
+        :slow_disk => set_disk_fault(:slow(1s))
+        :none_at_all => {}
+      }
+
+      wait(Duration.from_ms(pause_ms))
+      before = open_attempt(daemons)
+      result = ask_status()
+
+      // A daemon that's starting or stopping may hang up, and then there's no report.
+      if before is some((_, is_live))
+          and before == open_attempt(daemons)
+          and result.exit_code != 2 {
+        expect result.stdout.contains("Running now") == is_live
+        expect result.stdout.contains("cut off") == not is_live
+      }
+    }
+  })
+}
+
+test "a killed daemon's trial is a possible freeze all the while that the next daemon starts" {
+  on_laptop(() => {
+    first = start_command(run_line)
+    wait(10s)
+    first.signal(:kill)
+    wait(1s)
+    if each(false, true) { io.remove("burn/control.sock") }
+    set_disk_fault(:slow(1s))
+    _ = start_command(run_line)
+    while saved().attempts.is_empty() {
+      expect ask_status().stdout.contains("cut off during all together") or outcomes().size == 1
+      wait(100ms)
+    }
+  })
+}
+
+test "callers who look for the daemon don't turn it away, or take its trial for a freeze" {
+  on_laptop(() => {
+    _ = start_command(run_line)
+    wait(10s)
+    expect ask_to_stop() == stopped
+    wait(1s)
+    process = simulate(only: [], () => {
+      started = start_command(run_line)
+      _ = tasks.map_index(3, _ => {
+        for _ in 0..4 { expect not ask_status().stdout.contains("freeze") }
+      })
+
+      started
+    })
+
+    wait(10s)
+    expect process.exit_code() is none and saved().running is not none
+  })
+}
+
 const pair_run = "run --folder burn --tests tests --time 2s"
 
 fn on_laptop_with_pair(scene: fn()) {
