@@ -29,6 +29,8 @@
     each other.
 14. Time that the laptop spent in a hang of five seconds or more never counts towards a pass, beyond
    a second for each hang.
+15. A running daemon's own trial is never reported as a possible freeze, and a killed daemon's always
+   is.
 
 ## Other rules
 
@@ -108,7 +110,8 @@
 - `run` waits half a second for another daemon's burn-in to end, and is then turned away without
   making its folder. That goes for a folder that already has its verdict too.
 - One daemon uses a folder at a time, and stays after its verdict until it's stopped. It answers
-  only its own user and root.
+  only its own user and root. Without its socket, anyone who can read the folder gets the report.
+- A daemon that's starting waits for any `status` that's reading its folder's record.
 - If its folder is moved, removed or emptied, the daemon notices within a second, ends its tests and
   exits with 2. A moved folder keeps the attempt as unfinished, so stop the daemon first. An emptied
   one gets its record back if a trial was running.

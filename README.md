@@ -74,6 +74,10 @@ mistake in the command, however the last part exits.
 the line `status`, `extend N` or `stop`, and gets one line of JSON. For `extend 3`, that's
 `{"rounds":3}` or `{"error":"..."}`.
 
+If the socket is removed, the daemon carries on, and `status` gives the same report. `stop` and
+`extend` say that the daemon is running but can't be reached, and exit with 2. Stop it with a
+signal, such as SIGTERM, and the next `run` makes a new socket.
+
 ## More rounds
 
 A *round* is one full run of a trial, or two of a trial that has failed once. A folder has one round
@@ -207,6 +211,9 @@ the list of tests and `--time`. A *save* writes the *record* of all this to reco
   tested.
 - Each save follows a check that the folder is still the one that this daemon locked. That the check
   notices a folder that was moved or replaced is only tested.
+- A daemon takes the lock that shows it to be at work before it begins any trial, and only after it
+  has recorded a killed daemon's as a possible freeze. That it keeps the lock, and that `status` goes
+  by it when the socket is gone, are only tested.
 - A folder keeps the laptop that it began with. If the maker, model or serial number is seen to
   differ, `run` saves nothing and starts no test, and `status` exits with 2. Reading the firmware,
   and leaving the folder's other files alone, are only tested.

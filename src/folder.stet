@@ -22,20 +22,50 @@ fn Folder.record_file(self) -> Path { "{@top}/record.json" }
 fn Folder.reserve_file(self) -> Path { "{@top}/reserve" }
 pub fn Folder.socket(self) -> Path { "{@top}/control.sock" }
 
-// Makes the folder if it's new, and keeps other daemons out of it. The lock is on the folder
-// itself, so removing a file can't undo it. The system releases it however this process ends.
+// A daemon at work has an exclusive lock on its folder, and anyone else only takes a shared one.
+// The lock is on the folder itself, so removing a file can't undo it, and the system releases it
+// however its process ends.
+//
+// Returns none if a daemon is at work here. Otherwise none can begin until the result is dropped.
+fn Folder.share(self) -> io.Lock? {
+  io.lock("{@top}/", 0s, shared: true) catch io.Error { reason: :busy, .. } { none }
+}
+
+// Makes the folder if it's new, and checks that no daemon has it. The caller needs the laptop's
+// turn, which keeps other daemons out until `hold` does.
 pub fn Folder.occupy(edit self) -> io.Lock {
   io.make_private_folders(@top)
-  lock = io.lock("{@top}/", 0s) catch io.Error { reason: :busy, .. } {
-    fail error.other("another daemon is using {@top.display()}")
-  }
+  lock = @share() else fail error.other("another daemon is using {@top.display()}")
+  @occupied = @identity_of(lock)
+  lock
+}
 
-  @occupied = match Disk.stat_file(lock.file) {
-    :ok(identity) => identity
-    :failed(reason) => fail io.error(@top, reason)
+// Trades the lock from `occupy` for that of a daemon at work. From then on, an attempt that the
+// record calls running is taken for this daemon's, so a killed one's has to be closed first.
+pub fn Folder.hold(self, take shared: io.Lock) -> io.Lock {
+  claim if succeeds { last io.lock(_, _, is_shared) returned _ and not is_shared }
+
+  _ = take shared
+  lock = io.lock("{@top}/")
+  if @occupied is not some(first) or not first.is_same_file(@identity_of(lock)) {
+    fail @lost_error()
   }
 
   lock
+}
+
+fn Folder.identity_of(self, lock: io.Lock) -> io.Stat {
+  match Disk.stat_file(lock.file) {
+    :ok(identity) => identity
+    :failed(reason) => fail io.error(@top, reason)
+  }
+}
+
+// Does the work, and tells it whether a daemon is at work here, with or without its socket. If not,
+// none begins a trial meanwhile.
+pub fn Folder.look<T: Owned, E>(self, work: fn(Bool) -> T fails E) -> T {
+  lock = @share() catch io.Error { reason: :missing | :not_folder, .. } { return work(false) }
+  work(lock is none)
 }
 
 // Whether the path still leads to the folder that this process locked.

@@ -110,6 +110,14 @@ claim before Folder.drop_tests(_, _, _) { net.listen_at returned _ }
 // A daemon that's turned away by another burn-in hasn't touched its folder.
 claim before Folder.occupy(_) { turns.take_turn returned _ }
 
+// A daemon is seen to be at work before it begins any trial, and never before it has closed the one
+// that a killed daemon left.
+claim before daemon.attempt(target, _, _) { Folder.hold(target) returned _ }
+
+claim before Folder.hold(target, _) {
+  any Folder.resume(place) returned resumed { place == target and resumed.running is none }
+}
+
 // No file is saved or removed without a fresh look that the folder is still this daemon's.
 claim before io.save(_, _, _) inside Folder.save, Folder.reserve_room {
   Folder.is_occupied returned true
@@ -147,9 +155,10 @@ fn read_plan(file: Path, trial_time: TrialTime) -> Plan {
 fn run(take folder: Folder, options: RunOptions) -> u8 {
   wanted = read_plan(options.tests.path(), options.time)
   var turn: io.Lock? = turns.take_turn()
-  _lock = folder.occupy()
+  var lock = folder.occupy()
   var record = folder.resume(wanted, Laptop.identify())
   listener = net.listen_at(folder.socket())
+  lock = folder.hold(lock)
 
   // Only now, since a `run` that's refused drops nothing and raises nothing.
   if record.plan != wanted { folder.drop_tests(edit record, wanted) }
@@ -214,8 +223,9 @@ fn status(folder: Folder) -> u8 {
 
   reply = control.ask(folder, :status)
   if reply is some(other) and other is not :status(_) { fail unexpected(other) }
-  record = folder.load() else fail error.other("no burn-in has been started in that folder")
-  found = if reply is some(:status(live)) { live } else { Status.of(record, is_live: false) }
+  (loaded, is_live) = folder.look(has_daemon => (folder.load(), has_daemon))
+  record = loaded else fail error.other("no burn-in has been started in that folder")
+  found = if reply is some(:status(live)) { live } else { Status.of(record, is_live) }
 
   // A daemon has looked too, but its user may not be able to read the serial number.
   if record.laptop.differs_from(Laptop.identify()) {
@@ -238,7 +248,7 @@ fn extend(folder: Folder, rounds: Rounds) -> u8 {
     fail folder.foreign_error()
   }
 
-  reply = control.ask(folder, :extend(rounds))
+  reply = tell_daemon(folder, :extend(rounds))
     else fail error.other("the daemon isn't running, so use run --rounds {rounds}")
   if reply != :rounds(rounds) { fail unexpected(reply) }
   Console.print("Rounds: {rounds}.")
@@ -246,10 +256,20 @@ fn extend(folder: Folder, rounds: Rounds) -> u8 {
 }
 
 fn stop(folder: Folder) -> u8 {
-  reply = control.ask(folder, :stop) else fail error.other("the daemon isn't running")
+  reply = tell_daemon(folder, :stop) else fail error.other("the daemon isn't running")
   if reply is not :stopped { fail unexpected(reply) }
   Console.print("Stopped. It's safe to turn the laptop off.")
   0
+}
+
+// Returns none only if there's no daemon.
+fn tell_daemon(folder: Folder, request: control.Request) -> Reply? {
+  reply = control.ask(folder, request)
+  if reply is none and folder.look(has_daemon => has_daemon) {
+    fail error.other("the daemon is running but can't be reached; SIGTERM still stops it")
+  }
+
+  reply
 }
 
 fn unexpected(reply: Reply) -> error.Error {

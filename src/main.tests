@@ -513,8 +513,7 @@ test "a caller that stalls or talks nonsense doesn't hold up the others" {
   })
 }
 
-const out_of_reach =
-  "the daemon is running, but can't be reached: its socket is gone, " + "so stop it with SIGTERM"
+const out_of_reach = "the daemon is running but can't be reached; SIGTERM still stops it"
 
 test "a daemon whose socket was removed carries on, and isn't taken for a freeze" {
   on_laptop(() => {

@@ -143,7 +143,7 @@ asks() {
 }
 
 folder=unreachable
-echo 'mem: echo $PPID > parent; echo $$ > pid; exec sleep 60' > tests
+echo 'mem: echo $PPID > parent; sleep 60 & echo $! > pid; wait' > tests
 rm -f pid
 start 4s
 await test -s pid
@@ -152,7 +152,7 @@ status_is 4
 report_has 'Running now: mem alone'
 for request in stop 'extend --rounds 2'; do
   asks $request
-  report_has "the daemon is running, but can't be reached"
+  report_has "the daemon is running but can't be reached"
 done
 await status_is 0
 kill "$daemon"
@@ -162,8 +162,8 @@ folder=killed
 rm pid
 start 1m
 await test -s pid
-kill -STOP "$(cat parent)"
-kill -KILL "$daemon"
+kill -STOP "$daemon"
+kill -KILL "$(cat parent)" "$daemon"
 ends_with 137
 for _ in with without; do
   status_is 4
@@ -172,7 +172,8 @@ for _ in with without; do
   report_has "the daemon isn't running"
   rm -f killed/control.sock
 done
-kill -KILL "$(cat pid)" "$(cat parent)"
+kill "$(cat pid)" || fail "expected the test to outlive its daemon"
+rm parent
 
 # Another folder has to wait for the first one's verdict, and no longer.
 folder=one
