@@ -2,12 +2,10 @@
 
 ## Open questions about the spec
 
-- **Should it be possible to drop a test that was running in a failure?** The ticket on dropping
-  tests says that their trials are no longer run or shown. For a trial that failed, that would break
-  rule 6, and rule 2 if the tests are still to be tried again, and a laptop that froze could pass.
-  So for now that `run` is refused, and after a failure of all together no test can be dropped. To
-  allow it, the owner would have to relax rule 2, and say how such a failure shows and whether the
-  laptop may pass.
+- **In `if a | grep FAILURE || b | grep FAILURE; then exit 1; fi`, does `if` ask about the first
+  pipeline?** For now only `||` does, so that one counts like any other before `||`, and the line
+  passes if `a` finds a fault and exits with an error. Counting it would fail that line, but also
+  `if a | tee log || true; then ...`, which means to ignore the error.
 
 ## Rules that must always hold
 
@@ -29,8 +27,8 @@
     each other.
 14. Time that the laptop spent in a hang of five seconds or more never counts towards a pass, beyond
    a second for each hang.
-15. A running daemon's own trial is never reported as a possible freeze, and a killed daemon's always
-   is.
+15. A running daemon's own trial is never reported as a possible freeze, and a killed daemon's
+   always is.
 
 ## Other rules
 
@@ -49,7 +47,8 @@
 - If the disk fails `extend`, it exits with 2 and the trial carries on. The rounds stay as they
   were, unless the new number may have reached the record. Then the daemon goes by it, unconfirmed.
 - An older folder keeps its verdict, even one that came from a stray quote, from work in the
-  background or from an error that a pipeline hid. `run` still refuses a line that's a mistake today.
+  background, from an error that a pipeline hid or from a hang. `run` still refuses its list if a
+  line is a mistake today.
 - A laptop can't pass after a failure or an interruption, even one that never came back.
 - Any unfinished attempt is a possible freeze, even if only the daemon was killed.
 - It's also an interruption if the daemon can't run for 30 seconds during a trial, or if a test is
@@ -92,8 +91,8 @@
 - Once a folder has a result, tests can be dropped from its list, and nothing else about the tests,
   their order or `--time` can change. That holds even if all its results were in trials that have
   since been dropped. `--time` is ten minutes by default, and at least a second.
-- A test can't be dropped if it was in a trial that failed or was left unfinished, whichever test
-  was at fault. That `run` drops none of the others either.
+- A test that was in a failed or unfinished trial can't be dropped, whichever test was at fault.
+  That `run` drops none of the others either.
 - `run` says that it dropped a test once that's on the disk, and the drop stands even if the daemon
   then ends with an error. If the disk fails that very save, the folder may have either list.
 - Before a folder's first result, a shorter list is just a new list, and nothing counts as dropped.
