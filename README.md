@@ -143,6 +143,9 @@ stop and a sleep aren't failures.
   the shell only finds as it runs, such as one inside `sh -c '...'` or `$((...))`. Exit codes 126
   and 127 never do, even from a command that worked earlier. The daemon takes them to mean that the
   program is missing or can't be run, and exits with 2.
+- **An error in the background is missed unless the line waits for it.** Only the last command is
+  checked for `&`, so `no-such-tool & true` passes. So does `a & b & wait` whatever a and b do, as a
+  plain `wait` exits with 0.
 - **Some pipelines only count by their last part.** Those are the ones:
   - in a script, a quoted command such as `sh -c 'a | b'`, backquotes or `((...))`;
   - in the background, if `kill` appears in the line;
@@ -150,7 +153,8 @@ stop and a sleep aren't failures.
   - in a line that's nested hundreds deep, or has syntax that only some laptops' /bin/sh knows, such
     as `<(...)`, arrays or `function`.
 - **A line can still fail by hand and pass here,** if it takes a pipeline's error for good news in
-  another way. By hand that's the last part's 0, and here it's the tool's error. Those are the lines:
+  another way. By hand that's the last part's 0, and here it's the tool's error. Those are the
+  lines:
   - where `||` comes next, as in `tool | grep FAILURE || exit 0; exit 1`, even inside a condition,
     as in `if a | grep FAILURE || b | grep FAILURE; then exit 1; fi`;
   - that read the exit code from `$?`, as in `tool | grep FAILURE; [ $? != 0 ]`;
@@ -212,8 +216,8 @@ the list of tests and `--time`. A *save* writes the *record* of all this to reco
 - Each save follows a check that the folder is still the one that this daemon locked. That the check
   notices a folder that was moved or replaced is only tested.
 - A daemon takes the lock that shows it to be at work before it begins any trial, and only after it
-  has recorded a killed daemon's as a possible freeze. That it keeps the lock, and that `status` goes
-  by it when the socket is gone, are only tested.
+  has recorded a killed daemon's as a possible freeze. That it keeps the lock, and that `status`
+  goes by it when the socket is gone, are only tested.
 - A folder keeps the laptop that it began with. If the maker, model or serial number is seen to
   differ, `run` saves nothing and starts no test, and `status` exits with 2. Reading the firmware,
   and leaving the folder's other files alone, are only tested.
@@ -239,9 +243,10 @@ the list of tests and `--time`. A *save* writes the *record* of all this to reco
   asks about. A gap of five seconds or more between two looks at the clock adds nothing to that
   time, and any shorter one counts in full. Reading the clocks, and hearing of an error or that a
   test has ended, even in the last second, are only tested.
-- **It isn't proved that exit code 0 means that the test's work went well.** Noticing work that's
-  left in the background is only tested. So is the way that a line is rewritten to make its
-  pipelines' parts count. Each can let a failing test pass, as REVIEWS.md shows.
+- **It isn't proved that exit code 0 means that the test's work went well.** Refusing a line that
+  ends in the background, and noticing other work that's left there, are only tested. So is the way
+  that a line is rewritten to make its pipelines' parts count. Each can let a failing test pass, as
+  the limits above say.
 - A stall that was seen makes the attempt an interruption, whatever else happened in it. Seeing one
   while the tests start or stop, and no longer looking after a request to stop, are only tested.
 - No trial begins until a lock shows that all earlier tests have gone. If a trial's own tests don't
@@ -265,8 +270,8 @@ the list of tests and `--time`. A *save* writes the *record* of all this to reco
   trial failed twice. That last part assumes that every failure is in one of the plan's own trials,
   since the daemon runs no others, and drops none that has failed.
 - A failure counts as explained exactly if its trial, or a part of it, is blamed and has had the
-  same kind of failure. The only kinds are errors and interruptions, so one test's errors can explain
-  another's.
+  same kind of failure. The only kinds are errors and interruptions, so one test's errors can
+  explain another's.
 - Each failure gets a row for the report. Choosing its heading, wording and printing it, and getting
   the verdict to `status` are only tested.
 
@@ -280,8 +285,9 @@ The whole daemon runs on a simulated laptop, with power cuts, signals, suspends,
 failing disks, and several callers at once. That covers the list of tests, the socket and who may
 use it, and keeping a second daemon out. The scripts in test/ use real processes, signals, locks and
 sockets, with a killed daemon standing in for a freeze. Generated lines with pipelines are run in
-the real dash and bash, and compared with a model. It hasn't been tried on a laptop that really
-froze, and the firmware is only simulated.
+the real dash and bash, and compared with a model. Others are stopped there, to see that their parts
+can clean up. It hasn't been tried on a laptop that really froze, and the firmware is only
+simulated.
 
-The scripts can't run beside a real burn-in. slow/late_errors.sh takes two minutes, and is run by
-hand. A saved record's form and plan are checked each time that it's read.
+The scripts can't run beside a real burn-in. Those in slow/ take a minute or two each, and are run
+by hand. A saved record's form and plan are checked each time that it's read.

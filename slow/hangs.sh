@@ -1,6 +1,6 @@
 #!/bin/sh
-# Pauses the real daemon and its test, which takes over a minute. Run it in an empty folder, with the
-# built program's path in PROGRAM.
+# Pauses the real daemon and its test, which takes over a minute. Run it in an empty folder, with
+# the built program's path in PROGRAM.
 set -eu
 
 # A laptop has one burn-in at a time, so the scripts take turns.

@@ -1,4 +1,4 @@
-# For the scripts that try lines with the real daemon and shell. What goes wrong is added to `wrong`.
+# For the scripts that try lines with the real daemon. What goes wrong is added to the file `wrong`.
 
 # Runs a list until the daemon has a verdict or ends. Then checks the exit codes of the daemon and
 # of status, and how many attempts ended with the given words.
