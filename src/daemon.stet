@@ -24,8 +24,6 @@ pub fn run_trials(folder: Folder, edit record: Record) {
   }
 
   while diagnosis.next_trial(record) is some(trial) {
-    invariant every Folder.save(place, saved) returned _ { place == folder and record.keeps(saved) }
-
     rounds = record.rounds
 
     // A test wouldn't be running alone if part of an earlier one, from any folder, were still

@@ -29,8 +29,6 @@ pub fn serve(folder: Folder, edit record: Record) {
   claim every Folder.save(place, saved) returned _ { place == folder and record.keeps(saved) }
 
   while mailbox.receive(Extensions) is some((ticket, rounds)) {
-    invariant every Folder.save(place, saved) returned _ { place == folder and record.keeps(saved) }
-
     Extensions.reply(ticket, answer(folder, edit record, rounds))
   }
 }
@@ -49,7 +47,6 @@ pub fn wait_for_more(folder: Folder, edit record: Record) -> io.Lock? {
   finished_rounds = record.rounds
   while mailbox.receive(Extensions) is some((ticket, rounds)) {
     invariant only_gains_rounds(record, old record)
-    invariant every Folder.save(place, saved) returned _ { place == folder and record.keeps(saved) }
 
     var turn: io.Lock? = none
     if rounds > finished_rounds {
