@@ -1,12 +1,5 @@
 # Notes
 
-## Open questions about the spec
-
-- **In `if a | grep FAILURE || b | grep FAILURE; then exit 1; fi`, does `if` ask about the first
-  pipeline?** For now only `||` does, so that one counts like any other before `||`, and the line
-  passes if `a` finds a fault and exits with an error. Counting it would fail that line, but also
-  `if a | tee log || true; then ...`, which means to ignore the error.
-
 ## Rules that must always hold
 
 1. No test starts until the disk says that it's running, so a freeze is never forgotten.
@@ -79,6 +72,8 @@
   what they ask about: the last in a group, a branch, a loop's body, a function, a pipeline's last
   part or an assignment's `$(...)`. That then holds each time that the pipeline runs. A single
   command isn't a pipeline, so `! no-such-tool` passes, as it does by hand.
+- In `if a | grep FAILURE || b | grep FAILURE; then exit 1; fi`, `||` asks about the first pipeline,
+  and `if` doesn't.
 - After an error in a pipeline that's asked about, the line runs on until the trial is ended, as for
   any other error.
 - A test's log may say `Terminated` for each later part of a pipeline that SIGTERM ended.
