@@ -19,6 +19,7 @@ import ./trials { Trial }
 with scenarios
 
 const run_line = "run --folder burn --tests tests --time 1m"
+const brief_run = "run --folder burn --tests tests --time 2s"
 const three_tests = "cpu: spin\ndisk: churn\ngpu: draw\n"
 
 fn on_laptop(scene: fn()) {
@@ -52,6 +53,16 @@ fn saved() -> Record {
 }
 
 fn outcomes() -> List<Outcome> { saved().attempts.map(attempt => attempt.outcome) }
+
+// What the first version saved once its one test had passed. It has no laptop and no rounds.
+fn older_record(name: Str, command: Str, time: Duration) -> Text {
+  """
+    \{"plan": \{"tests": [\{"name": "{name}", "command": "{command}"}],
+    "trial_time": {time.seconds()}},
+    "attempts": [\{"trial": \{"alone": "{name}"}, "started": "2027-01-04T10:00:00Z",
+    "outcome": \{"completed": {time.seconds()}.000871}}]}
+    """
+}
 
 test "a sound laptop runs each trial for its full time, and passes" {
   on_laptop(() => {
@@ -265,15 +276,22 @@ test "a daemon whose folder was moved away doesn't save over the next daemon's f
   })
 }
 
-type Meddling = move_folder | remove_folder | empty_folder | remove_lock_files
+type Meddling = leave_alone | move_folder | remove_folder | empty_folder | remove_other_files
 
 fn meddle(how: Meddling) {
   match how {
+    :leave_alone => {}
     :move_folder => io.rename("burn", "earlier")
     :remove_folder => io.remove_tree("burn")
-    :empty_folder | :remove_lock_files => for name in io.list_names("burn") {
-      if how is :empty_folder or name.ends_with(".lock") { io.remove_tree("burn/{name}") }
-    }
+    :empty_folder => remove_all_but([])
+    // No file is needed to keep a second daemon out, since the lock is on the folder itself.
+    :remove_other_files => remove_all_but(["record.json", "control.sock"])
+  }
+}
+
+fn remove_all_but(kept: [Str]) {
+  for name in io.list_names("burn") {
+    if not kept.has(name) { io.remove_tree("burn/{name}") }
   }
 }
 
@@ -352,11 +370,7 @@ test "a list is refused if a line ends in the background, or has &>" {
 test "an older folder with such a line keeps its verdict" {
   on_laptop(() => {
     line = each("no-such-tool &", "no-such-tool &> mem.txt")
-    older = """
-      \{"plan": \{"tests": [\{"name": "mem", "command": "{line}"}], "trial_time": 60},
-      "attempts": [\{"trial": \{"alone": "mem"}, "started": "2027-01-04T10:00:00Z",
-      "outcome": \{"completed": 60.000871}}]}
-      """
+    older = older_record("mem", line, 1m)
     write_file("burn/record.json", older)
     write_file("tests", "mem: {line}")
     expect start_command(run_line).wait_for_exit(5s) == 2
@@ -786,7 +800,6 @@ test "with no room for the next trial, the daemon ends without starting it" {
 test "whatever fails, each trial that started is remembered, and only full runs make a pass" {
   on_laptop(() => {
     write_file("tests", "cpu: spin\ndisk: churn")
-    brief_run = "run --folder burn --tests tests --time 2s"
     simulate(() => {
       _ = start_command(brief_run)
       wait(3s)
@@ -922,7 +935,6 @@ table Likeness | at_first: Str? | later: Str? {
 test "a folder is refused and left as it is exactly where the laptop is seen to differ" {
   on_laptop(() => {
     details = [each(Likeness.all), each(Likeness.all), each(Likeness.all)]
-    brief_run = "run --folder burn --tests tests --time 2s"
     write_file("tests", "cpu: spin")
     move_to(details.map(detail => detail.at_first))
     _ = start_command(brief_run)
@@ -991,15 +1003,7 @@ test "the firmware's padding is dropped, a blank is unknown, and no detail can a
 test "a folder that doesn't name its laptop opens on any, and stays unnamed" {
   on_laptop(() => {
     write_file("tests", "cpu: spin")
-    write_file(
-      "burn/record.json",
-      """
-        \{"plan": \{"tests": [\{"name": "cpu", "command": "spin"}], "trial_time": 60},
-        "attempts": [\{"trial": \{"alone": "cpu"}, "started": "2027-01-04T10:00:00Z",
-        "outcome": \{"completed": 60.000871}}]}
-        """,
-    )
-
+    write_file("burn/record.json", older_record("cpu", "spin", 1m))
     for laptop in [first_laptop, second_laptop] {
       move_to(laptop)
       process = start_command(run_line)
@@ -1166,8 +1170,6 @@ test "callers who look for the daemon don't turn it away, or take its trial for 
   })
 }
 
-const pair_run = "run --folder burn --tests tests --time 2s"
-
 fn on_laptop_with_pair(scene: fn()) {
   on_laptop(() => {
     write_file("tests", "cpu: sleep 60\ngpu: sleep 60")
@@ -1189,7 +1191,7 @@ fn freeze_in(attempt_number: Int) {
   wait_for_attempt(attempt_number)
   power_loss()
   expect not ask_status().stdout.contains("Runs left")
-  _ = start_command(pair_run)
+  _ = start_command(brief_run)
 }
 
 // Waits for the verdict, and lists the trials from that attempt on.
@@ -1202,7 +1204,7 @@ fn trials_from(attempt_number: Int) -> Text {
 
 test "a sound laptop passes two rounds, and says what's left on the way" {
   on_laptop_with_pair(() => {
-    _ = start_command("{pair_run} --rounds 2")
+    _ = start_command("{brief_run} --rounds 2")
     wait_for_attempt(2)
     expect ask_status().stdout.ends_with("""
       Laptop: unknown unknown, serial unknown
@@ -1224,7 +1226,7 @@ test "a sound laptop passes two rounds, and says what's left on the way" {
 
 test "a folder remembers its rounds through a freeze" {
   on_laptop_with_pair(() => {
-    _ = start_command("{pair_run} --rounds 2")
+    _ = start_command("{brief_run} --rounds 2")
     freeze_in(6)
     wait_for_attempt(7)
     lines = ask_status().stdout
@@ -1237,13 +1239,13 @@ test "a folder remembers its rounds through a freeze" {
 
 test "run takes an inconclusive folder on to more rounds, where a second freeze fails it" {
   on_laptop_with_pair(() => {
-    _ = start_command(pair_run)
+    _ = start_command(brief_run)
     freeze_in(1)
     expect trials_from(2) == "cpu, gpu, cpu + gpu, cpu + gpu" and ask_status().exit_code == 3
     expect ask_to_stop() == stopped
     expect ask_for(2) == refusal("the daemon isn't running, so use run --rounds 2")
 
-    _ = start_command("{pair_run} --rounds 2")
+    _ = start_command("{brief_run} --rounds 2")
     freeze_in(8)
     expect trials_from(6) == "cpu, gpu, cpu + gpu, cpu, gpu, cpu, gpu"
     expect ask_status().exit_code == 1 and attempts_under("Repeatable failures") == [1, 8]
@@ -1259,13 +1261,13 @@ fn attempts_under(heading: Str) -> List<Int> {
 
 test "neither a lower number nor a new list of tests lowers the rounds" {
   on_laptop_with_pair(() => {
-    _ = start_command("{pair_run} --rounds 3")
+    _ = start_command("{brief_run} --rounds 3")
     wait_for_attempt(1)
     expect ask_to_stop() == stopped
 
     if each(false, true) { write_file("tests", "memory: fill") }
     option = each("", " --rounds 1", " --rounds 3")
-    process = start_command("{pair_run}{option}")
+    process = start_command("{brief_run}{option}")
     wait(1s)
     expect saved().rounds == 3 and saved().running is not none
     expect process.stderr().contains("the folder has 3 rounds") == (option == " --rounds 1")
@@ -1281,9 +1283,9 @@ fn send_line(line: Str) -> Text? {
 test "a number of rounds that isn't from 1 to 20 is refused" {
   on_laptop_with_pair(() => {
     number = each("0", "21", "1.5", "-1", "two")
-    expect run_command("{pair_run} --rounds {number}").exit_code == 2 and not io.exists("burn")
+    expect run_command("{brief_run} --rounds {number}").exit_code == 2 and not io.exists("burn")
 
-    _ = start_command(pair_run)
+    _ = start_command(brief_run)
     wait_for_attempt(1)
     expect run_command("extend --folder burn --rounds {number}").exit_code == 2
     expect send_line("extend {number}") == puzzled_reply and saved().rounds == 1
@@ -1294,17 +1296,13 @@ test "a number of rounds that isn't from 1 to 20 is refused" {
 test "a folder from before rounds has one, and a run that's refused raises nothing" {
   on_laptop(() => {
     write_file("tests", "cpu: spin")
-    older = """
-      \{"plan": \{"tests": [\{"name": "cpu", "command": "spin"}], "trial_time": 2},
-      "attempts": [\{"trial": \{"alone": "cpu"}, "started": "2027-01-04T10:00:00Z",
-      "outcome": \{"completed": 2.000871}}]}
-      """
+    older = older_record("cpu", "spin", 2s)
     write_file("burn/record.json", older)
     expect run_command("run --folder burn --tests tests --rounds 3 --time 5s")
       == refusal(`"burn" has results for other tests or another --time`)
 
     _other_burn_in = turns.take_turn()
-    expect run_command("{pair_run} --rounds 3") == refusal(under_way)
+    expect run_command("{brief_run} --rounds 3") == refusal(under_way)
     expect read_file("burn/record.json") == older
     expect ask_status() == CommandResult {
       stdout: """
@@ -1324,7 +1322,7 @@ fn confirmed(rounds: Int) -> CommandResult { CommandResult { stdout: "Rounds: {r
 
 test "extend puts a daemon that has passed back to work" {
   on_laptop_with_pair(() => {
-    _ = start_command(pair_run)
+    _ = start_command(brief_run)
     expect trials_from(1) == "cpu + gpu, cpu, gpu" and ask_status().exit_code == 0
     expect ask_for(2) == confirmed(2) and ask_status().exit_code == 4
     expect trials_from(4) == "cpu, gpu, cpu + gpu" and ask_status().exit_code == 0
@@ -1340,7 +1338,7 @@ test "extend puts a daemon that has passed back to work" {
 test "extend narrows down a failure of all the tests together" {
   on_laptop(() => {
     write_file("tests", "cpu: spin\nmem: fill\ngpu: draw")
-    _ = start_command(pair_run)
+    _ = start_command(brief_run)
     for number in [1, 8] { freeze_in(number) }
     expect trials_from(14) == "mem + gpu" and ask_status().exit_code == 1
     expect diagnosis.blamed(saved()) == [:all_together]
@@ -1380,7 +1378,7 @@ test "extend leaves a trial undisturbed, and its number outlasts a freeze in tha
 
 test "extend takes its turn with other burn-ins" {
   on_laptop_with_pair(() => {
-    _ = start_command(pair_run)
+    _ = start_command(brief_run)
     wait(10s)
     passed = ask_status()
     _ = start_command("run --folder two --tests tests --time 2s")
@@ -1402,7 +1400,7 @@ test "extend takes its turn with other burn-ins" {
 test "extend is answered while the daemon waits for an earlier test to go" {
   on_laptop_with_pair(() => {
     _earlier_test = io.lock(turns.tests_lock(), shared: true)
-    _ = start_command(pair_run)
+    _ = start_command(brief_run)
     wait(1s)
     expect ask_for(2) == confirmed(2) and saved().rounds == 2 and commands_started().is_empty()
   })
@@ -1411,7 +1409,7 @@ test "extend is answered while the daemon waits for an earlier test to go" {
 test "a failure with no trial left to do stands, and the laptop stays free" {
   on_laptop(() => {
     write_file("tests", "cpu: spin")
-    _ = start_command(pair_run)
+    _ = start_command(brief_run)
     for number in [1, 2] { freeze_in(number) }
     wait(1s)
     expect ask_for(5) == confirmed(5) and ask_status().exit_code == 1
@@ -1421,7 +1419,7 @@ test "a failure with no trial left to do stands, and the laptop stays free" {
 
 test "several callers can extend and stop at once, and the highest number confirmed is kept" {
   on_laptop_with_pair(() => {
-    process = start_command(pair_run)
+    process = start_command(brief_run)
 
     // In a trial, as one ends, as the last one ends, and after the verdict.
     wait(each(1s, 2s, 6s, 10s))
@@ -1444,7 +1442,7 @@ test "several callers can extend and stop at once, and the highest number confir
 
 test "callers who extend at once get the highest number, and no attempt is lost" {
   on_laptop_with_pair(() => {
-    _ = start_command(pair_run)
+    _ = start_command(brief_run)
     wait(each(1s, 2s, 6s, 10s))
     results = simulate(only: [], () => tasks.map([2, 3, 2], rounds => ask_for(rounds)))
     expect results[1] == confirmed(3)
@@ -1466,7 +1464,7 @@ test "a full disk refuses more rounds, and the trial carries on" {
 
 test "a number that a failed save left in the record isn't lowered, or confirmed too soon" {
   on_laptop_with_pair(() => {
-    process = start_command(pair_run)
+    process = start_command(brief_run)
     had_verdict = each(false, true)
     wait(if had_verdict { 10s } else { 1s })
 
@@ -1479,7 +1477,7 @@ test "a number that a failed save left in the record isn't lowered, or confirmed
     // A daemon that went back to work couldn't record its next trial, and so has ended.
     if had_verdict {
       expect process.exit_code() == 2
-      _ = start_command(pair_run)
+      _ = start_command(brief_run)
     }
 
     wait(20s)
@@ -1489,7 +1487,7 @@ test "a number that a failed save left in the record isn't lowered, or confirmed
 
 test "whatever fails, the rounds never go down, and a confirmed number outlasts a freeze" {
   on_laptop_with_pair(() => {
-    _ = start_command(pair_run)
+    _ = start_command(brief_run)
     wait(each(1s, 10s))
     results = simulate(() => [ask_for(3), ask_for(3)])
     if each(true, false) {
@@ -1510,7 +1508,7 @@ fn list_tests(names: Str) {
 
 fn run_with(names: Str, options: Str = "") -> scenarios.HostProcess {
   list_tests(names)
-  start_command("{pair_run}{options}")
+  start_command("{brief_run}{options}")
 }
 
 fn stop_in(attempt_number: Int) {
@@ -1645,7 +1643,7 @@ test "a test that was in a failure can't be dropped, and the others then stay to
     power_loss()
     has_verdict = each(false, true)
     if has_verdict {
-      _ = start_command(pair_run)
+      _ = start_command(brief_run)
       wait(1m)
       expect ask_to_stop() == stopped and ask_status().exit_code == 3
     }
@@ -1740,7 +1738,7 @@ test "whatever fails, a drop that was announced stands, and no attempt is lost" 
     earlier_starts = commands_started().size
     list_tests("cpu mem")
     process = simulate(() => {
-      started = start_command(pair_run)
+      started = start_command(brief_run)
       wait(1s)
       started
     })
@@ -1750,7 +1748,7 @@ test "whatever fails, a drop that was announced stands, and no attempt is lost" 
     was_announced = drops_said_by(process).has("dropped gpu from the list")
     if was_announced { expect saved().plan.tests.size == 2 }
 
-    _ = start_command(pair_run)
+    _ = start_command(brief_run)
     wait(30s)
     has_failed = saved().attempts.any(attempt => attempt.is_failure())
     expect ask_status().exit_code == if has_failed { 3 } else { 0 }
