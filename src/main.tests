@@ -18,11 +18,9 @@ import ./trials { Trial }
 
 with scenarios
 
-const run_line = "run --folder burn --tests tests --time 1m"
-const brief_run = "run --folder burn --tests tests --time 2s"
 const three_tests = "cpu: spin\ndisk: churn\ngpu: draw\n"
 
-fn on_laptop(scene: fn()) {
+pub fn on_laptop(scene: fn()) {
   scenarios.run(main, autostart: false, files: [("tests", three_tests)], () => {
     Exec.register("/bin/sh", Script { steps: [:sleep(24h)] })
     Exec.register("/bin/sh", Script {}, ["-n"])
@@ -32,36 +30,124 @@ fn on_laptop(scene: fn()) {
   })
 }
 
-// Says what a command does. Any other runs until it's stopped.
-fn script(command: Str, take behavior: Script) { Exec.register("/bin/sh", behavior, [command]) }
-
-fn ask_status() -> CommandResult { run_command("status --folder burn") }
-
-fn refusal(message: Str) -> CommandResult {
-  CommandResult { exit_code: 2, stderr: "burnin: {message}\n" }
+pub fn on_laptop_with_pair(scene: fn()) {
+  on_laptop(() => {
+    write_file("tests", "cpu: sleep 60\ngpu: sleep 60")
+    scene()
+  })
 }
 
-const under_way = "a burn-in is under way: another daemon is using this laptop"
+// Says what a command does. Any other runs until it's stopped.
+pub fn script(command: Str, take behavior: Script) { Exec.register("/bin/sh", behavior, [command]) }
 
 // The tests that the laptop has started so far, such as ["spin", "churn"].
-fn commands_started() -> List<Text> {
+pub fn commands_started() -> List<Text> {
   Exec.calls.filter(words => words[1] == "-c").map(words => words[2])
 }
 
-fn saved() -> Record {
+pub fn suspend() {
+  Process.read_clock.answer_next(Process.read_clock(:since_boot) + (8h).micros() * 1000)
+}
+
+pub fn fill_disk() {
+  main_host().edit_disk(disk => { disk.free_bytes = 0 })
+}
+
+const firmware_files = ["sys_vendor", "product_name", "product_serial"]
+pub const first_laptop: [Str?; 3] = ["LENOVO", "20L5", "PF111"]
+pub const second_laptop: [Str?; 3] = ["LENOVO", "20L5", "PF222"]
+
+// Takes the folder to a laptop with this maker, model and serial number. It can't read those that
+// are none.
+pub fn move_to(laptop: [Str?]) {
+  power_loss()
+  main_host().edit_disk(disk => {
+    disk.denied = []
+    for index, name in firmware_files {
+      path = "/sys/class/dmi/id/{name}"
+      disk.write_file(path, "{laptop[index] else "secret"}\n")
+      if laptop[index] is none { disk.denied.push(path) }
+    }
+  })
+}
+
+pub const run_line = "run --folder burn --tests tests --time 1m"
+pub const brief_run = "run --folder burn --tests tests --time 2s"
+
+pub fn ask_status() -> CommandResult { run_command("status --folder burn") }
+pub fn ask_to_stop() -> CommandResult { run_command("stop --folder burn") }
+
+pub fn ask_for(rounds: Int) -> CommandResult {
+  run_command("extend --folder burn --rounds {rounds}")
+}
+
+pub fn send_line(line: Str) -> Text? {
+  connection = net.connect_at("burn/control.sock")
+  connection.add("{line}\n")
+  connection.next()?.into_text()
+}
+
+pub const stopped = CommandResult { stdout: "Stopped. It's safe to turn the laptop off.\n" }
+pub const under_way = "a burn-in is under way: another daemon is using this laptop"
+
+pub const puzzled_reply =
+  `{"error":"expected status, stop or extend N, with N from 1 to 20"}` + "\n"
+
+pub fn refusal(message: Str) -> CommandResult {
+  CommandResult { exit_code: 2, stderr: "burnin: {message}\n" }
+}
+
+pub fn saved() -> Record {
   json.decode_saved<Record>(read_file("burn/record.json") else panic("there is a record"))
 }
 
-fn outcomes() -> List<Outcome> { saved().attempts.map(attempt => attempt.outcome) }
+pub fn outcomes() -> List<Outcome> { saved().attempts.map(attempt => attempt.outcome) }
+
+// Every name in the folder, with its contents if it's a file.
+pub fn folder_contents() -> List<(Text, List<u8>?)> {
+  io.list_names("burn").map(name => (copy name, scenarios.read_file_bytes("burn/{name}")))
+}
 
 // What the first version saved once its one test had passed. It has no laptop and no rounds.
-fn older_record(name: Str, command: Str, time: Duration) -> Text {
+pub fn older_record(name: Str, command: Str, time: Duration) -> Text {
   """
     \{"plan": \{"tests": [\{"name": "{name}", "command": "{command}"}],
     "trial_time": {time.seconds()}},
     "attempts": [\{"trial": \{"alone": "{name}"}, "started": "2027-01-04T10:00:00Z",
     "outcome": \{"completed": {time.seconds()}.000871}}]}
     """
+}
+
+pub fn wait_for_attempt(number: Int) {
+  for _ in 0..200 {
+    wait(500ms)
+    if saved().running is not none and saved().attempts.size + 1 == number { return }
+  }
+
+  panic("attempt {number} never began")
+}
+
+// The laptop freezes, and then gives the command that it always gives at boot.
+pub fn freeze_in(attempt_number: Int) {
+  wait_for_attempt(attempt_number)
+  power_loss()
+  expect not ask_status().stdout.contains("Runs left")
+  _ = start_command(brief_run)
+}
+
+// Waits for the verdict, and lists the trials from that attempt on.
+pub fn trials_from(attempt_number: Int) -> Text {
+  wait(1m)
+  saved().attempts[attempt_number - 1..]
+    .map(attempt => attempt.trial.title().replace(" alone", ""))
+    .join(", ")
+}
+
+// The numbers of the attempts that the report lists under a heading.
+pub fn attempts_under(heading: Str) -> List<Int> {
+  text = ask_status().stdout
+  section = text.split_text("\n\n").first_where(part => part.starts_with(heading)) else return []
+  section.words().filter_map(word => word.to_int())
 }
 
 test "a sound laptop runs each trial for its full time, and passes" {
@@ -476,10 +562,6 @@ test "a shutdown in the middle of a save isn't a freeze" {
   })
 }
 
-fn ask_to_stop() -> CommandResult { run_command("stop --folder burn") }
-
-const stopped = CommandResult { stdout: "Stopped. It's safe to turn the laptop off.\n" }
-
 test "the daemon says what it's running, and stays to give its verdict" {
   on_laptop(() => {
     process = start_command(run_line)
@@ -510,8 +592,6 @@ test "several callers can ask at once, and a stop is on the disk before it's con
     expect outcomes() == [:stopped] and saved().running is none
   })
 }
-
-const puzzled_reply = `{"error":"expected status, stop or extend N, with N from 1 to 20"}` + "\n"
 
 test "a caller that stalls or talks nonsense doesn't hold up the others" {
   on_laptop(() => {
@@ -556,10 +636,6 @@ test "a stop that couldn't be recorded isn't confirmed" {
     expect ask_to_stop() == refusal("the daemon has stopped, but couldn't record that")
     expect process.wait_for_exit(1s) == 2
   })
-}
-
-fn suspend() {
-  Process.read_clock.answer_next(Process.read_clock(:since_boot) + (8h).micros() * 1000)
 }
 
 test "a trial that the laptop slept through is run again, and the laptop can still pass" {
@@ -771,10 +847,6 @@ test "a stop during that wait doesn't wipe out an error" {
   })
 }
 
-fn fill_disk() {
-  main_host().edit_disk(disk => { disk.free_bytes = 0 })
-}
-
 test "a stop is recorded even if a test has filled the disk" {
   on_laptop(() => {
     _ = start_command(run_line)
@@ -881,24 +953,6 @@ test "a record that can't be read isn't taken for a missing one" {
   })
 }
 
-const firmware_files = ["sys_vendor", "product_name", "product_serial"]
-
-// Takes the folder to a laptop with this maker, model and serial number. It can't read those that
-// are none.
-fn move_to(laptop: [Str?]) {
-  power_loss()
-  main_host().edit_disk(disk => {
-    disk.denied = []
-    for index, name in firmware_files {
-      path = "/sys/class/dmi/id/{name}"
-      disk.write_file(path, "{laptop[index] else "secret"}\n")
-      if laptop[index] is none { disk.denied.push(path) }
-    }
-  })
-}
-
-const first_laptop: [Str?; 3] = ["LENOVO", "20L5", "PF111"]
-const second_laptop: [Str?; 3] = ["LENOVO", "20L5", "PF222"]
 const foreign_notice = "This folder belongs to another laptop.\n"
 
 test "a pass on one laptop isn't a pass on the next" {
@@ -917,11 +971,6 @@ test "a pass on one laptop isn't a pass on the next" {
     move_to(["LENOVO", "20L5", none])
     expect ask_status() == passed
   })
-}
-
-// Every name in the folder, with its contents if it's a file.
-fn folder_contents() -> List<(Text, List<u8>?)> {
-  io.list_names("burn").map(name => (copy name, scenarios.read_file_bytes("burn/{name}")))
 }
 
 // How a maker, a model or a serial number compares between two laptops.
@@ -1170,38 +1219,6 @@ test "callers who look for the daemon don't turn it away, or take its trial for 
   })
 }
 
-fn on_laptop_with_pair(scene: fn()) {
-  on_laptop(() => {
-    write_file("tests", "cpu: sleep 60\ngpu: sleep 60")
-    scene()
-  })
-}
-
-fn wait_for_attempt(number: Int) {
-  for _ in 0..200 {
-    wait(500ms)
-    if saved().running is not none and saved().attempts.size + 1 == number { return }
-  }
-
-  panic("attempt {number} never began")
-}
-
-// The laptop freezes, and then gives the command that it always gives at boot.
-fn freeze_in(attempt_number: Int) {
-  wait_for_attempt(attempt_number)
-  power_loss()
-  expect not ask_status().stdout.contains("Runs left")
-  _ = start_command(brief_run)
-}
-
-// Waits for the verdict, and lists the trials from that attempt on.
-fn trials_from(attempt_number: Int) -> Text {
-  wait(1m)
-  saved().attempts[attempt_number - 1..]
-    .map(attempt => attempt.trial.title().replace(" alone", ""))
-    .join(", ")
-}
-
 test "a sound laptop passes two rounds, and says what's left on the way" {
   on_laptop_with_pair(() => {
     _ = start_command("{brief_run} --rounds 2")
@@ -1252,13 +1269,6 @@ test "run takes an inconclusive folder on to more rounds, where a second freeze 
   })
 }
 
-// The numbers of the attempts that the report lists under a heading.
-fn attempts_under(heading: Str) -> List<Int> {
-  text = ask_status().stdout
-  section = text.split_text("\n\n").first_where(part => part.starts_with(heading)) else return []
-  section.words().filter_map(word => word.to_int())
-}
-
 test "neither a lower number nor a new list of tests lowers the rounds" {
   on_laptop_with_pair(() => {
     _ = start_command("{brief_run} --rounds 3")
@@ -1272,12 +1282,6 @@ test "neither a lower number nor a new list of tests lowers the rounds" {
     expect saved().rounds == 3 and saved().running is not none
     expect process.stderr().contains("the folder has 3 rounds") == (option == " --rounds 1")
   })
-}
-
-fn send_line(line: Str) -> Text? {
-  connection = net.connect_at("burn/control.sock")
-  connection.add("{line}\n")
-  connection.next()?.into_text()
 }
 
 test "a number of rounds that isn't from 1 to 20 is refused" {
@@ -1317,7 +1321,6 @@ test "a folder from before rounds has one, and a run that's refused raises nothi
   })
 }
 
-fn ask_for(rounds: Int) -> CommandResult { run_command("extend --folder burn --rounds {rounds}") }
 fn confirmed(rounds: Int) -> CommandResult { CommandResult { stdout: "Rounds: {rounds}.\n" } }
 
 test "extend puts a daemon that has passed back to work" {
