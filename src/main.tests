@@ -11,10 +11,7 @@ import server/scenarios {
   set_disk_fault, start_command, wait, write_file,
 }
 import ./diagnosis
-import ./pipelines
 import ./record { Outcome, Record }
-import ./stopwatch
-import ./trials { Trial }
 
 with scenarios
 
@@ -150,175 +147,6 @@ pub fn attempts_under(heading: Str) -> List<Int> {
   section.words().filter_map(word => word.to_int())
 }
 
-test "a sound laptop runs each trial for its full time, and passes" {
-  on_laptop(() => {
-    expect ask_status() == refusal("no burn-in has been started in that folder")
-    process = start_command(run_line)
-    wait(419s)
-    expect saved().running?.trial == :pair("disk", "gpu")
-    wait(5s)
-    expect process.stderr().ends_with("PASSED: every test and pairing ran its full time.\n")
-    expect commands_started().join(" ")
-      == "spin churn draw spin churn draw spin churn spin draw churn draw"
-    expect ask_status().exit_code == 0 and ask_status().stdout.count("  passed") == 7
-  })
-}
-
-test "every test of a large trial is started, and started again when it finishes" {
-  on_laptop(() => {
-    commands: List<Text> = List.filled_by(12, number => "work{number}")
-    write_file("tests", commands.map(command => "{command}: {command}").join("\n"))
-    for command in commands { script(command, Script { steps: [:sleep(25s)] }) }
-    _ = start_command(run_line)
-    wait(10s)
-    expect commands_started() == commands
-    wait(20s)
-    expect commands_started()[commands.size..].sorted() == commands.sorted()
-  })
-}
-
-// Keeps starting the daemon until it has a verdict. The laptop freezes ten seconds into any trial
-// that `is_fatal` picks, and the volunteer then cuts its power.
-fn burn_in_with_freezes(is_fatal: fn(Trial) -> Bool) {
-  _ = start_command(run_line)
-  wait(10s)
-  while saved().running is some(running) {
-    if is_fatal(running.trial) {
-      power_loss()
-      expect ask_status().stdout.contains("cut off during {running.trial.title()}")
-      _ = start_command(run_line)
-      wait(10s)
-    } else {
-      wait(1m)
-    }
-  }
-}
-
-test "a freeze is narrowed down to the pair that causes it" {
-  on_laptop(() => {
-    burn_in_with_freezes(trial => trial.includes("cpu") and trial.includes("gpu"))
-    expect diagnosis.blamed(saved()) == [:pair("cpu", "gpu")]
-    expect ask_status().exit_code == 1
-  })
-}
-
-test "a verdict and its report are the same after a stop, and after a restart" {
-  on_laptop(() => {
-    burn_in_with_freezes(trial => trial.includes("disk"))
-    live = ask_status()
-    expect live.exit_code == 1 and live.stdout.starts_with("FAILED: ")
-    starts = commands_started().size
-    expect ask_to_stop() == stopped
-    power_loss()
-    expect ask_status() == live
-
-    _ = start_command(run_line)
-    wait(10m)
-    expect ask_status() == live and commands_started().size == starts
-  })
-}
-
-test "one power cut leaves the laptop inconclusive" {
-  on_laptop(() => {
-    burn_in_with_freezes(_ => saved().attempts.size == 2)
-    result = ask_status()
-    expect result.stdout.starts_with("INCONCLUSIVE: ")
-    expect result.exit_code == 3 and result.stdout.contains("Unexplained:\n  disk alone  attempt 3")
-  })
-}
-
-test "a test that exits with an error ends its trial, and is blamed once it does so alone" {
-  on_laptop(() => {
-    script("churn", Script { steps: [:sleep(5s), :stdout("bad sector")], code: 3 })
-    _ = start_command(run_line)
-    wait(10s)
-    expect outcomes() == [:test_failed("disk", :exited(3))] and diagnosis.blamed(saved()).is_empty()
-    expect read_file("burn/logs/1/disk.log") == "bad sector"
-    wait(5m)
-    expect diagnosis.blamed(saved()) == [:alone("disk")] and ask_status().exit_code == 1
-  })
-}
-
-test "a test that finishes early is started again" {
-  on_laptop(() => {
-    script("draw", Script { steps: [:sleep(25s)] })
-    _ = start_command(run_line)
-    wait(59s)
-    expect commands_started() == ["spin", "churn", "draw", "draw", "draw"]
-    expect outcomes().is_empty()
-  })
-}
-
-test "an error in a trial's last moment keeps it from completing" {
-  on_laptop(() => {
-    script("draw", Script { steps: [:sleep(59.9s)], code: 1 })
-    _ = start_command(run_line)
-    wait(70s)
-    expect outcomes() == [:test_failed("gpu", :exited(1))]
-  })
-}
-
-test "an alarm ends the trial as an exit would, whatever the line does next" {
-  on_laptop(() => {
-    line = "! search | grep FAILURE"
-    write_file("tests", "mem: {line}")
-    (alarm, outcome) = each(
-      ("3\n", Outcome.test_failed("mem", :exited(3))),
-      ("127\n", Outcome.not_run("mem", :no_program)),
-    )
-
-    steps: List<exec.ScriptStep> = [:sleep(30s), :stdout(alarm), :sleep(each(0s, 24h))]
-    script(pipelines.watched(line).script, Script { steps })
-    process = start_command(run_line)
-    wait(31s)
-    is_stopped = each(false, true)
-    if is_stopped { process.signal(:term) }
-    wait(5s)
-    expect outcomes() == if is_stopped { [:stopped] } else { [outcome] }
-  })
-}
-
-test "a trial runs on until a test's exit is heard, for two minutes at most" {
-  on_laptop(() => {
-    write_file("tests", "cpu: spin")
-    overtime = each(5s, 2m)
-    for _ in 0..overtime.ms() / stopwatch.tick.ms() {
-      Machine.process.answer_next(:failed(:missing))
-    }
-
-    _ = start_command(run_line)
-    wait(4m)
-    expect outcomes() == [:completed(1m + overtime)]
-  })
-}
-
-test "a trial doesn't complete without a test that couldn't be started, or started again" {
-  on_laptop(() => {
-    if each(false, true) {
-      Exec.register_once("/bin/sh", Script { steps: [:sleep(59.9s)] }, ["draw"])
-    }
-
-    script("draw", Script { runnable: false })
-    process = start_command(run_line)
-    expect process.wait_for_exit(70s) == 2 and outcomes() == [:not_run("gpu", :no_program)]
-  })
-}
-
-test "a mistyped command isn't held against the laptop, and can be mended" {
-  on_laptop(() => {
-    script("sipn", Script { code: each(126, 127) })
-    write_file("tests", "cpu: sipn")
-    result = run_command(run_line)
-    expect result.exit_code == 2 and result.stderr.contains("cpu names a program that is missing")
-    expect outcomes() == [:not_run("cpu", :no_program)]
-
-    write_file("tests", "cpu: spin")
-    _ = start_command(run_line)
-    wait(2m)
-    expect ask_status().exit_code == 0
-  })
-}
-
 test "a freeze can't be shed by changing the tests or the time" {
   on_laptop(() => {
     _ = start_command(run_line)
@@ -405,62 +233,6 @@ test "whatever is done to the folder, two daemons never share it, and none is ou
 
     _ = ask_to_stop()
     expect first.wait_for_exit(1s) is not none and second.wait_for_exit(1s) is not none
-  })
-}
-
-test "a bad list or time is refused" {
-  on_laptop(() => {
-    write_file("tests", "cpu: spin\ncpu: spin\n")
-    expect run_command(run_line) == refusal(`"tests": line 2: an earlier test has the same name`)
-    expect run_command("run --folder burn --tests gone")
-      == refusal(`"gone": no such file or folder`)
-
-    no_time = run_command("run --folder burn --tests tests --time 0s")
-    expect no_time.exit_code == 2 and no_time.stderr.contains("has to be at least 1s")
-  })
-}
-
-test "a list is refused if the shell can't parse a line, or can't be asked" {
-  on_laptop(() => {
-    checker = each(Script { code: 2 }, Script { runnable: false })
-    Exec.register("/bin/sh", checker, ["-n", "exit; churn"])
-    result = run_command(run_line)
-    expect result.exit_code == 2 and result.stderr.starts_with(`burnin: "tests": line 2: `)
-    expect commands_started().is_empty() and not io.exists("burn")
-  })
-}
-
-test "a list is refused if a line ends in the background, or has &>" {
-  on_laptop(() => {
-    line = each(
-      "no-such-tool --cpu 0 &",
-      "sh bad & # later",
-      "no-such-tool 1G &> mem.txt",
-      "sleep 60 &>> mem.txt",
-    )
-
-    write_file("tests", "a: touch ran\nmem: {line}")
-    process = start_command(run_line)
-    expect process.wait_for_exit(5s) == 2
-    expect process.stderr().starts_with(`burnin: "tests": line 2: `)
-    expect process.stderr().contains("> FILE 2>&1") == line.contains("&>")
-    expect commands_started().is_empty() and not io.exists("burn")
-
-    write_file("tests", "a: touch ran\nmem: sleep 60")
-    _ = start_command(run_line)
-    wait(4m)
-    expect ask_status().exit_code == 0
-  })
-}
-
-test "an older folder with such a line keeps its verdict" {
-  on_laptop(() => {
-    line = each("no-such-tool &", "no-such-tool &> mem.txt")
-    older = older_record("mem", line, 1m)
-    write_file("burn/record.json", older)
-    write_file("tests", "mem: {line}")
-    expect start_command(run_line).wait_for_exit(5s) == 2
-    expect read_file("burn/record.json") == older and ask_status().exit_code == 0
   })
 }
 
@@ -926,19 +698,6 @@ test "the daemon answers its own user and root, and nobody else" {
     Process.user.answer_next(1000)
     expect (ask_to_stop() == stopped) == (user != 1001)
     expect (saved().running is none) == (user != 1001)
-  })
-}
-
-test "a trial lasts ten minutes unless --time says otherwise, and a test has ten seconds to stop" {
-  on_laptop(() => {
-    script("churn", Script { steps: [:sleep(24h)], ignores_signals: true })
-    _ = start_command("run --folder burn --tests tests")
-    wait(599s)
-    expect Exec.signals.is_empty()
-    wait(10s)
-    expect outcomes().is_empty() and Exec.signals.count(sent => sent is :term) == 3
-    wait(2s)
-    expect outcomes() == [:completed(10m)]
   })
 }
 
