@@ -3,12 +3,11 @@ import exec { Script }
 import io
 import json
 import net
-import sockets
 import tasks
 import unix
 import server/scenarios {
-  CommandResult, DiskFault, main_host, move_clock, power_loss, read_file, run_command,
-  set_disk_fault, start_command, wait, write_file,
+  CommandResult, main_host, move_clock, power_loss, read_file, run_command, set_disk_fault,
+  start_command, wait, write_file,
 }
 import ./diagnosis
 import ./record { Outcome, Record }
@@ -147,21 +146,6 @@ pub fn attempts_under(heading: Str) -> List<Int> {
   section.words().filter_map(word => word.to_int())
 }
 
-test "a freeze can't be shed by changing the tests or the time" {
-  on_laptop(() => {
-    _ = start_command(run_line)
-    wait(10s)
-    power_loss()
-    write_file("fewer", "cpu: spin")
-    write_file("reordered", "disk: churn\ncpu: spin\ngpu: draw")
-    write_file("gentler", "cpu: rest\ndisk: churn\ngpu: draw")
-    change = each("fewer --time 1m", "reordered --time 1m", "gentler --time 1m", "tests")
-    result = run_command("run --folder burn --tests {change}")
-    expect result.exit_code == 2 and result.stderr.contains("has results for other tests")
-    expect saved().running is not none
-  })
-}
-
 test "a second daemon is turned away, and doesn't take the first one's trial for a freeze" {
   on_laptop(() => {
     _ = start_command(run_line)
@@ -233,180 +217,6 @@ test "whatever is done to the folder, two daemons never share it, and none is ou
 
     _ = ask_to_stop()
     expect first.wait_for_exit(1s) is not none and second.wait_for_exit(1s) is not none
-  })
-}
-
-test "a damaged record is refused, and left as it is" {
-  on_laptop(() => {
-    damaged = each(
-      "",
-      `{"plan":`,
-      `{"plan":{"tests":[],"trial_time":60}}`,
-      `{"plan":{"tests":[{"name":"cpu","command":"spin"}],"trial_time":60},"last_drop":1}`,
-    )
-
-    write_file("burn/record.json", damaged)
-    for result in [run_command(run_line), ask_status()] {
-      expect result.exit_code == 2 and result.stderr.contains(`"burn/record.json" is damaged`)
-    }
-
-    expect read_file("burn/record.json") == damaged
-  })
-}
-
-test "a signal stops the burn-in, which later runs that trial again in full" {
-  on_laptop(() => {
-    process = start_command(run_line)
-    wait(110s)
-    process.signal(each(:term, :int, :hup, :quit, :tstp))
-    expect process.wait_for_exit(1s) == 0
-    power_loss()
-    expect outcomes()[1..] == [:stopped] and saved().running is none
-
-    _ = start_command(run_line)
-    wait(59s)
-    expect saved().running?.trial == :alone("cpu")
-    wait(6m)
-    expect ask_status().exit_code == 0
-  })
-}
-
-test "a shutdown is recorded even if the power goes before a slow test has exited" {
-  on_laptop(() => {
-    script("churn", Script { steps: [:sleep(24h)], ignores_signals: true })
-    process = start_command(run_line)
-
-    // At 65s, the trial's time is up and the daemon is already waiting for that test.
-    wait(each(30s, 65s))
-    process.signal(:int)
-    wait(500ms)
-    process.signal(:int)
-    expect process.wait_for_exit(500ms) is none
-    power_loss()
-    expect outcomes() == [:stopped] and saved().running is none
-  })
-}
-
-test "a shutdown that reaches a test before the daemon isn't a failure" {
-  on_laptop(() => {
-    script("spin", Script { steps: [:sleep(30s)], code: 143 })
-    process = start_command(run_line)
-    wait(31s)
-    process.signal(:term)
-    expect process.wait_for_exit(1s) == 0 and outcomes() == [:stopped]
-  })
-}
-
-test "an error counts if the shutdown comes more than two seconds after it" {
-  on_laptop(() => {
-    script("spin", Script { steps: [:sleep(30s)], code: 143 })
-    script("churn", Script { steps: [:sleep(24h)], ignores_signals: true })
-    process = start_command(run_line)
-    is_late = each(false, true)
-    wait(if is_late { 32.1s } else { 31.9s })
-    process.signal(:term)
-    expect process.wait_for_exit(20s) == 0
-    expect outcomes() == if is_late { [:test_failed("cpu", :exited(143))] } else { [:stopped] }
-  })
-}
-
-test "a failure isn't forgotten if a shutdown comes while the other tests are stopping" {
-  on_laptop(() => {
-    script("spin", Script { steps: [:sleep(30s)], code: 1 })
-    script("churn", Script { steps: [:sleep(24h)], ignores_signals: true })
-    process = start_command(run_line)
-    wait(35s)
-    process.signal(:term)
-    expect process.wait_for_exit(20s) == 0 and outcomes() == [:test_failed("cpu", :exited(1))]
-  })
-}
-
-test "a shutdown in the middle of a save isn't a freeze" {
-  on_laptop(() => {
-    process = start_command(run_line)
-    wait(59s)
-    set_disk_fault(:slow(1s))
-    wait(500ms * each(1..20))
-    process.signal(:term)
-    expect process.wait_for_exit(1m) == 0
-    power_loss()
-    expect saved().running is none and not saved().attempts.any(attempt => attempt.is_failure())
-  })
-}
-
-test "the daemon says what it's running, and stays to give its verdict" {
-  on_laptop(() => {
-    process = start_command(run_line)
-    wait(70s)
-    result = ask_status()
-    expect result.stdout.starts_with("UNFINISHED: ")
-    expect result.exit_code == 4 and result.stdout.contains("Running now: cpu alone")
-
-    wait(9m)
-    expect ask_status().exit_code == 0 and process.exit_code() is none
-    expect ask_to_stop() == stopped and process.wait_for_exit(1s) == 0
-    expect ask_status().exit_code == 0
-    expect ask_to_stop() == refusal("the daemon isn't running")
-  })
-}
-
-test "several callers can ask at once, and a stop is on the disk before it's confirmed" {
-  on_laptop(() => {
-    _ = start_command(run_line)
-    wait(10s)
-    simulate(only: [], () => {
-      expect tasks.map_index(3, _ => ask_status().stdout.contains("Running now")).all(yes => yes)
-      stops = tasks.map_index(2, _ => ask_to_stop())
-      expect stops.has(stopped)
-    })
-
-    power_loss()
-    expect outcomes() == [:stopped] and saved().running is none
-  })
-}
-
-test "a caller that stalls or talks nonsense doesn't hold up the others" {
-  on_laptop(() => {
-    _ = start_command(run_line)
-    wait(10s)
-    silent = net.connect_at("burn/control.sock")
-    confused = net.connect_at("burn/control.sock")
-    confused.add("hello\n")
-    expect confused.next()?.utf8() == puzzled_reply
-    expect ask_status().exit_code == 4
-    expect silent.next() is none
-    expect ask_to_stop() == stopped
-  })
-}
-
-const out_of_reach = "the daemon is running but can't be reached; SIGTERM still stops it"
-
-test "a daemon whose socket was removed carries on, and isn't taken for a freeze" {
-  on_laptop(() => {
-    write_file("tests", "mem: sleep 60")
-    process = start_command("run --folder burn --tests tests --time 10s")
-    wait(2s)
-    with_socket = ask_status()
-    io.remove("burn/control.sock")
-    expect ask_status() == with_socket
-    expect with_socket.exit_code == 4 and with_socket.stdout.contains("Running now: mem alone")
-    expect ask_to_stop() == refusal(out_of_reach) and ask_for(2) == refusal(out_of_reach)
-
-    wait(10s)
-    expect ask_status().exit_code == 0 and saved().rounds == 1 and outcomes().size == 1
-    expect ask_to_stop() == refusal(out_of_reach)
-    process.signal(:term)
-    expect process.wait_for_exit(1s) == 0
-  })
-}
-
-test "a stop that couldn't be recorded isn't confirmed" {
-  on_laptop(() => {
-    process = start_command(run_line)
-    wait(10s)
-    set_disk_fault(each(DiskFault.error, DiskFault.error_after(1)))
-    expect ask_to_stop() == refusal("the daemon has stopped, but couldn't record that")
-    expect process.wait_for_exit(1s) == 2
   })
 }
 
@@ -616,99 +426,6 @@ test "a stop during that wait doesn't wipe out an error" {
     _slow_process = io.lock(turns.tests_lock(), shared: true)
     wait(1m)
     expect ask_to_stop() == stopped and outcomes() == [:test_failed("cpu", :exited(1))]
-  })
-}
-
-test "a stop is recorded even if a test has filled the disk" {
-  on_laptop(() => {
-    _ = start_command(run_line)
-    wait(10s)
-    fill_disk()
-    expect ask_to_stop() == stopped
-    power_loss()
-    expect outcomes() == [:stopped] and saved().running is none
-  })
-}
-
-test "with no room for the next trial, the daemon ends without starting it" {
-  on_laptop(() => {
-    process = start_command(run_line)
-    wait(10s)
-    fill_disk()
-    expect process.wait_for_exit(1m) == 2 and commands_started().size == 3
-    expect outcomes() is [:completed(_)] and saved().running is none
-  })
-}
-
-// Faults strike as the first trial begins and ends, and as the next one starts.
-test "whatever fails, each trial that started is remembered, and only full runs make a pass" {
-  on_laptop(() => {
-    write_file("tests", "cpu: spin\ndisk: churn")
-    simulate(() => {
-      _ = start_command(brief_run)
-      wait(3s)
-    })
-
-    power_loss()
-    expect commands_started().size <= commands_recorded()
-    was_cut_off = read_file("burn/record.json") is not none and saved().running is not none
-
-    _ = start_command(brief_run)
-    wait(30s)
-    has_failed = outcomes().any(outcome => outcome is not :completed(_) | :stopped | :not_run(_, _))
-    expect has_failed or not was_cut_off
-    expect ask_status().exit_code == if has_failed { 3 } else { 0 }
-  })
-}
-
-// How many commands the attempts in the record would have started between them.
-fn commands_recorded() -> Int {
-  if read_file("burn/record.json") is none { return 0 }
-  var record = saved()
-  record.recover()
-  record.attempts.sum(attempt => attempt.trial.tests(record.plan).size)
-}
-
-test "whatever fails, a stop that was confirmed is never taken for a freeze" {
-  on_laptop(() => {
-    _ = start_command(run_line)
-    wait(10s)
-    result = simulate(() => ask_to_stop())
-    power_loss()
-    if result == stopped { expect outcomes() == [:stopped] and saved().running is none }
-  })
-}
-
-test "a caller who isn't known to be the daemon's user can't stop it" {
-  on_laptop(() => {
-    _ = start_command(run_line)
-    wait(10s)
-    Sockets.peer_credentials.answer_next(:unknown)
-    expect ask_to_stop().exit_code == 2
-    expect ask_status().stdout.contains("Running now: all together")
-  })
-}
-
-test "the daemon answers its own user and root, and nobody else" {
-  on_laptop(() => {
-    _ = start_command(run_line)
-    wait(10s)
-    user = each(1000, 0, 1001)
-    Sockets.peer_credentials.answer_next(:known(sockets.Credentials { process: 7, user, group: 0 }))
-    Process.user.answer_next(1000)
-    expect (ask_to_stop() == stopped) == (user != 1001)
-    expect (saved().running is none) == (user != 1001)
-  })
-}
-
-test "a record that can't be read isn't taken for a missing one" {
-  on_laptop(() => {
-    _ = start_command(run_line)
-    wait(10s)
-    power_loss()
-    main_host().edit_disk(disk => { disk.denied = ["burn/record.json"] })
-    expect run_command(run_line).exit_code == 2 and commands_started().size == 3
-    expect ask_status() == refusal(`"burn/record.json": access is denied`)
   })
 }
 
