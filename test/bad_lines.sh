@@ -1,10 +1,7 @@
 #!/bin/sh
 # Damages sound lines in every way that dropping or doubling one mark can. Each line that the shell
 # then can't parse has to be refused, with its number, and with nothing run or recorded.
-set -eu
-
-# A laptop has one burn-in at a time, so the scripts take turns.
-[ -n "${HAS_TURN-}" ] || HAS_TURN=yes exec flock -o "$PROGRAM" sh "$0"
+. "$(dirname "$0")/helpers.sh"
 
 awk '{
   for (at = 1; at <= length; at++) if (substr($0, at, 1) !~ /[a-z ]/) {
@@ -30,13 +27,10 @@ printf '%s\n' 'no-such-tool --cpu 0 &' 'sh bad & # later' 'no-such-tool 1G &> me
   'sleep 60 &>> mem.txt' >> bad
 [ "$(wc -l < bad)" -gt 40 ] || { echo "expected more lines to try"; exit 1; }
 
-while read -r line; do
-  printf '# A comment\na: touch ran\n\nb: %s\nc: touch ran\n' "$line" > tests
-  code=0
-  timeout 20 "$PROGRAM" run --folder results --tests tests 2> said || code=$?
-  if [ "$code" != 2 ] || ! grep -q 'line 4: ' said || [ -e ran ] || [ -e results ]; then
-    echo "wasn't refused cleanly: $line"
-    cat said
-    exit 1
-  fi
-done < bad
+while read -r line; do (
+  scene 'a bad line is refused cleanly'
+  list '# A comment' 'a: touch ran' '' "b: $line" 'c: touch ran'
+  is_refused run --tests tests
+  report_has 'line 4: '
+  [ ! -e ran ] && [ ! -e results ] || fail "expected nothing to be run or recorded"
+) done < bad

@@ -1,31 +1,37 @@
 #!/bin/sh
 # A line that asks how a pipeline went can't take a part's error for good news.
-set -eu
+. "$(dirname "$0")/helpers.sh"
 
-# A laptop has one burn-in at a time, so the scripts take turns.
-[ -n "${HAS_TURN-}" ] || HAS_TURN=yes exec flock -o "$PROGRAM" sh "$0"
+# Two tools to search the output of. One finds a fault, and the other doesn't.
+write_tools() {
+  echo 'sleep 0.5; echo FAILURE; exit 3' > bad
+  echo 'sleep 0.5; echo fine' > good
+}
 
-. "$(dirname "$0")/check_list.sh"
+error='mem exited with code 3'
+missing="mem names a program that is missing or can't be run"
 
-echo 'sleep 0.5; echo FAILURE; exit 3' > bad
-echo 'sleep 0.5; echo fine' > good
+(
+  scene "a search fails with the tool's error"
+  write_tools
+  fails 'mem: ! sh bad | grep FAILURE' "$error"
+  fails 'mem: if sh bad | grep FAILURE; then exit 1; fi' "$error"
+  fails 'mem: sh bad | grep FAILURE && exit 1 || exit 0' "$error"
+  is_mistake 'mem: ! no-such-tool | grep FAILURE' "$missing"
+)
 
-fails() { check "mem: $1" '0 1 2' 'mem exited with code 3'; }
-is_mistake() { check "mem: $1" '2 4 1' "mem names a program that is missing or can't be run"; }
-passes() { check "mem: $1" '0 0 1' ': ran its full time'; }
+(
+  scene 'the rest of the line, or of the pipeline, may outlast the trial'
+  write_tools
+  fails 'mem: (! sh bad | grep FAILURE; sleep 60)' "$error"
+  is_mistake 'mem: ! no-such-tool | sleep 60' "$missing"
+)
 
-fails '! sh bad | grep FAILURE'
-fails 'if sh bad | grep FAILURE; then exit 1; fi'
-fails 'sh bad | grep FAILURE && exit 1 || exit 0'
-is_mistake '! no-such-tool | grep FAILURE'
-
-# The rest of the line, or of the pipeline, may outlast the trial.
-fails '(! sh bad | grep FAILURE; sleep 60)'
-is_mistake '! no-such-tool | sleep 60'
-
-passes '! sh good | grep FAILURE'
-passes '! sh good | grep FAILURE | grep -v harmless'
-passes 'sh bad | tee mem.txt || true'
-passes 'if [ $(sh good | grep FAILURE | wc -l) != 0 ]; then exit 1; fi'
-
-[ ! -e wrong ] || { cat wrong; exit 1; }
+(
+  scene 'a search that finds nothing passes, as does an error that the line ignores'
+  write_tools
+  passes 'mem: ! sh good | grep FAILURE'
+  passes 'mem: ! sh good | grep FAILURE | grep -v harmless'
+  passes 'mem: sh bad | tee mem.txt || true'
+  passes 'mem: if [ $(sh good | grep FAILURE | wc -l) != 0 ]; then exit 1; fi'
+)
