@@ -43,6 +43,8 @@ await() {
   fail "gave up waiting for: $*"
 }
 
+is_gone() { ! kill -0 "$1" 2> /dev/null; }
+
 # Writes the list of tests, with a line for each argument.
 list() { printf '%s\n' "$@" > tests; }
 
