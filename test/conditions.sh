@@ -35,3 +35,11 @@ missing="mem names a program that is missing or can't be run"
   passes 'mem: sh bad | tee mem.txt || true'
   passes 'mem: if [ $(sh good | grep FAILURE | wc -l) != 0 ]; then exit 1; fi'
 )
+
+(
+  scene "what the line prints goes to its log, and isn't taken for an alarm"
+  write_tools
+  passes 'mem: echo 3; echo warm >&2; ! sh good | grep FAILURE'
+  log_has 1 ': starting'
+  [ "$(head -n 2 results/logs/1/mem.log)" = "$(printf '3\nwarm')" ] || fail "expected both lines"
+)

@@ -12,6 +12,20 @@ orphan_test() {
 }
 
 (
+  scene "only run makes the folder, which is closed to other users"
+  umask 022
+  is_refused stop
+  is_refused extend --rounds 2
+  [ ! -e results ] || fail "a caller made the folder"
+
+  list 'mem: touch began; sleep 60'
+  start 1m
+  await test -e began
+  [ "$(stat -c %a results)" = 700 ] || fail "expected the folder's mode to be 700"
+  stop
+)
+
+(
   scene "a daemon keeps others out, but gives up a folder that's been replaced"
   list 'cpu: echo $$ > pid; exec sleep 60'
   start 1m

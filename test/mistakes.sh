@@ -29,3 +29,15 @@
   await status_is passed
   stop
 )
+
+(
+  scene 'the shell is only asked about a list once its other mistakes are mended'
+  list 'a: echo "hello' 'b: sleep 60 &'
+  is_refused run --tests tests --time 1m
+  report_has 'line 2: the last command is put in the background'
+
+  list 'a: echo "hello' 'b: sleep 60'
+  is_refused run --tests tests --time 1m
+  report_has "line 1: the shell can't parse the command"
+  [ ! -e results ] || fail "a refused list made the folder"
+)

@@ -5,9 +5,22 @@ import server/scenarios {
 import ../main {
   ask_status, brief_run, commands_started, fill_disk, on_laptop, outcomes, refusal, run_line, saved,
 }
-import ../record
 
 with scenarios
+
+test "a daemon says which trial a killed one never finished, and then narrows it down" {
+  on_laptop(() => {
+    write_file("tests", "cpu: sleep 60\nmem: sleep 60")
+    first = start_command(run_line)
+    wait(10s)
+    first.signal(:kill)
+    wait(1s)
+    second = start_command(run_line)
+    wait(1s)
+    expect second.stderr().lines()
+      == ["cpu + mem never finished: a possible freeze", "attempt 2, cpu alone: starting"]
+  })
+}
 
 // Faults strike as the first trial begins and ends, and as the next one starts.
 test "whatever fails, each trial that started is remembered, and only full runs make a pass" {

@@ -32,6 +32,22 @@ test "a sound laptop passes two rounds, and says what's left on the way" {
   })
 }
 
+test "a time may have a fraction of a second, and is the same however it's written" {
+  on_laptop(() => {
+    write_file("tests", "mem: sleep 60")
+    _ = start_command("run --folder burn --tests tests --time 1500ms --rounds 3")
+    wait(1s)
+    expect ask_status().stdout.lines().has("Runs left: 3, taking 4.5s if nothing more fails.")
+    expect ask_status().stdout.lines().has("Trials, 1.5s each, 3 rounds:")
+    wait(10s)
+    passed = ask_status()
+    expect passed.exit_code == 0 and ask_to_stop() == stopped
+
+    again = start_command("run --folder burn --tests tests --time 1.5s")
+    expect again.wait_for_exit(10s) is none and ask_status() == passed
+  })
+}
+
 test "a folder remembers its rounds through a freeze" {
   on_laptop_with_pair(() => {
     _ = start_command("{brief_run} --rounds 2")

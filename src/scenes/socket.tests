@@ -1,12 +1,13 @@
 // The daemon answers on its socket, to those who may ask, and carries on without it.
 import io
+import json
 import net
 import sockets
 import unix
-import server/scenarios { start_command, wait, write_file }
+import server/scenarios { CommandResult, start_command, wait, write_file }
 import ../main {
   ask_for, ask_status, ask_to_stop, on_laptop, outcomes, puzzled_reply, refusal, run_line, saved,
-  stopped,
+  send_line, stopped,
 }
 
 with scenarios
@@ -24,6 +25,26 @@ test "the daemon says what it's running, and stays to give its verdict" {
     expect ask_to_stop() == stopped and process.wait_for_exit(1s) == 0
     expect ask_status().exit_code == 0
     expect ask_to_stop() == refusal("the daemon isn't running")
+  })
+}
+
+test "status and stop each get one line of JSON" {
+  on_laptop(() => {
+    write_file("tests", "mem: sleep 60")
+    process = start_command(run_line)
+    wait(10s)
+    report = json.encode(ask_status().stdout)
+    expect send_line("status") == `{"status":{"verdict":"unfinished","report":` + report + "}}\n"
+    expect send_line("stop") == `"stopped"` + "\n" and process.wait_for_exit(1s) == 0
+    expect process.stderr().lines().has("attempt 1, mem alone: stopped on request")
+  })
+}
+
+test "with no folder, stop and extend say that there's no daemon, and don't make one" {
+  on_laptop(() => {
+    expect ask_to_stop() == refusal("the daemon isn't running")
+    expect ask_for(2) == refusal("the daemon isn't running, so use run --rounds 2")
+    expect not io.exists("burn")
   })
 }
 
@@ -81,5 +102,21 @@ test "a daemon whose socket was removed carries on, and isn't taken for a freeze
     expect ask_to_stop() == refusal(out_of_reach)
     process.signal(:term)
     expect process.wait_for_exit(1s) == 0
+  })
+}
+
+test "after a signal has stopped a daemon without a socket, the next run makes a new one" {
+  on_laptop(() => {
+    write_file("tests", "mem: sleep 60")
+    first = start_command(run_line)
+    wait(10s)
+    io.remove("burn/control.sock")
+    first.signal(:term)
+    expect first.wait_for_exit(1s) == 0
+
+    second = start_command(run_line)
+    wait(10s)
+    expect second.stderr() == "attempt 2, mem alone: starting\n"
+    expect ask_for(2) == CommandResult { stdout: "Rounds: 2.\n" } and ask_to_stop() == stopped
   })
 }
