@@ -1,3 +1,22 @@
+// What a line becomes, after the judge's functions, with single spaces.
+fn rewritten(line: Str) -> Text {
+  (_, some(rest)) = watched(line).script.cut_text(`exit "$worst" ); `) else panic("it's watched")
+  rest.words().list().join(" ")
+}
+
+test "a pipeline and each of its parts are wrapped" {
+  wrapped = [
+    `{ { ( burnin_pipeline "$?" true && :;`,
+    `( burnin_part "$?" first && :; ( a ) 4>&- 5>&- ) |`,
+    `( burnin_part "$?" last && :; ( b ) 4>&- 5>&- )`,
+    `) 4>&1 >&5 | burnin_judge > /dev/null; } 5>&1; }`,
+  ].join(" ")
+
+  expect rewritten("a | b") == wrapped
+  expect rewritten("! a | b")
+    == "exec 6>&1 >&2; ! " + wrapped.replace("true", "false").replace("> /dev/null", ">&6")
+}
+
 test "a line with no pipeline goes to the shell as it is" (line: Text) {
   plain = line.replace("|", each("", " ||"))  // The space keeps a backslash from escaping a bar.
   expect watched(plain) == Watched { script: plain }

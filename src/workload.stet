@@ -276,13 +276,7 @@ fn Workload.start(self, test: Test) -> exec.StartResult {
   }
 
   watched = pipelines.watched(test.command)
-  log = exec.Stdio.file("{@logs}/{test.name}.log", :append)
-  (output, errors): (exec.Stdio, exec.Stdio) = if watched.has_alarms {
-    (:pipe, log)
-  } else {
-    (log, :same_as_output)
-  }
-
+  (output, errors) = watched.streams(exec.Stdio.file("{@logs}/{test.name}.log", :append))
   options = exec.Start {
     output,
     error: errors,
