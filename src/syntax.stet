@@ -1,7 +1,7 @@
 // Finds a shell line's pipelines, and what it leaves in the background. It follows the POSIX
 // grammar just far enough to tell where each command begins and ends.
 import scan
-import ./quoting { word_ends }
+import ./quoting { Nesting, word_ends }
 
 // Byte offsets in the line.
 pub data Span { start: Size, end: Size }
@@ -293,40 +293,38 @@ fn Reader.redirection(edit self) -> Bool {
 fn Reader.word(edit self) -> Bool {
   @skip_blanks()
   start = @input.offset()
-  while @input.peek_byte() is some(next) and not word_ends.has(next) { @piece(is_quoted: false) }
+  while @input.peek_byte() is some(next) and not word_ends.has(next) { @piece(:parentheses) }
   if @input.offset() == start { return false }
   @token_end = @input.offset()
   true
 }
 
 // Reads one character of a word, or all of a quotation or an expansion.
-fn Reader.piece(edit self, is_quoted: Bool) {
+fn Reader.piece(edit self, inside: Nesting) {
   max_depth max_nesting
 
-  if not is_quoted and @input.eat("$'") {
-    // Shells disagree on whether a backslash can escape the closing quote.
-    need(not @input.eat_until('\'').ends_with("\\") and @input.eat("'"))
-  } else if not is_quoted and @input.eat("'") {
-    _ = @input.eat_until('\'')
-    @skip_char()
-  } else if @input.eat("\"") {
-    while not @input.eat("\"") { @piece(is_quoted: true) }
-  } else if @input.eat("$\{") {
-    while not @input.eat("}") { @piece(is_quoted) }
-  } else if @input.eat("$((") {
-    @skip_arithmetic()
-    need(@input.eat(")"))
-  } else if @input.eat("$(") {
-    @substitution = @inner_list()
-    need(@eat(")"))
-  } else if @input.eat("`") {
-    while not @input.eat("`") { @skip_escaped_char() }
-  } else if not @input.eat("$$") {
-    @skip_escaped_char()
+  match quoting.read_piece(edit @input, inside) {
+    :plain | :quoted => {}
+    :doubtful => fail UnknownSyntax {}
+    :opener(:backquotes) => need(quoting.skip_past(edit @input, '`'))
+    :opener(:parentheses) => @expansion()
+    :opener(nesting) => while not @input.eat(nesting.closer) { @piece(nesting) }
   }
 }
 
-// Skips past the parenthesis that closes the latest one. In arithmetic, a bar isn't a pipe.
+// Reads the rest of $((...)) or $(...).
+fn Reader.expansion(edit self) {
+  if @input.eat("(") {
+    @skip_arithmetic()
+    need(@input.eat(")"))
+  } else {
+    @substitution = @inner_list()
+    need(@eat(")"))
+  }
+}
+
+// Skips past the parenthesis that closes the latest one. Arithmetic is read as if it were between
+// double quotes, so a bar in it isn't a pipe.
 fn Reader.skip_arithmetic(edit self) {
   var depth = 1
   while depth > 0 {
@@ -335,16 +333,11 @@ fn Reader.skip_arithmetic(edit self) {
     } else if @input.eat(")") {
       depth -= 1
     } else {
-      @piece(is_quoted: true)
+      @piece(:double_quotes)
     }
   }
 
   @token_end = @input.offset()
-}
-
-fn Reader.skip_escaped_char(edit self) {
-  _ = @input.eat("\\")
-  @skip_char()
 }
 
 fn Reader.skip_char(edit self) { need(@input.next() is not none) }
