@@ -24,8 +24,8 @@ pub data Watched { script: Text, has_alarms: Bool = false }
 // The script is the line as it is if it has no pipeline that can be watched.
 pub fn watched(line: Str) -> Watched {
   unwatched = Watched { script: line }
-  found = syntax.find_pipelines(line) else return unwatched
-  chosen = found.filter(pipeline => can_watch(pipeline, line))
+  outline = syntax.outline(line) else return unwatched
+  chosen = outline.pipelines.filter(pipeline => can_watch(pipeline, line))
   if chosen.is_empty() { return unwatched }
   needs_alarms = chosen.any(pipeline => pipeline.is_asked)
   descriptors = choose_descriptors(line, needs_alarms) else return unwatched

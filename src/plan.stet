@@ -1,7 +1,7 @@
 // The volunteer's list of tests, and how long each trial of them lasts.
 import json { Json }
 import time
-import ./syntax
+import ./background
 
 // A name is shown in reports, and is part of a log's file name.
 pub type Name = Text where is_name(it)
@@ -93,8 +93,11 @@ fn parse_test(line: Str, line_number: Int) -> Test {
   }
 
   // The shell would exit with 0 at once, whatever became of the work.
-  if syntax.has_ampersand_redirection(command) { fail Mistake.ampersand_redirection(line_number) }
-  if syntax.ends_in_background(command) { fail Mistake.ends_in_background(line_number) }
+  if background.has_ampersand_redirection(command) {
+    fail Mistake.ampersand_redirection(line_number)
+  }
+
+  if background.ends_in_background(command) { fail Mistake.ends_in_background(line_number) }
 
   Test { name, command: command.trim() }
 }

@@ -1,5 +1,7 @@
 // Finds a shell line's pipelines, and what it leaves in the background. It follows the POSIX
 // grammar just far enough to tell where each command begins and ends.
+part words
+
 import scan
 import ./quoting { Nesting, word_ends }
 
@@ -13,32 +15,16 @@ pub data Pipeline {
   is_in_background: Bool = false,
 }
 
-// Returns those of two parts or more, or none if the line has syntax that this can't follow.
-pub fn find_pipelines(line: Str) -> List<Pipeline>? {
-  (found, _) = try read_line(line)
-  found
-}
+// `pipelines` has those of two parts or more. A line ends in the background if its last command, on
+// any of its branches, is put there.
+pub data Outline { pipelines: List<Pipeline>, ends_in_background: Bool }
 
-// Whether the line's last command, on any of its branches, is put in the background.
-pub fn ends_in_background(line: Str) -> Bool {
-  if read_line(line) is some((_, tail)) { return tail.is_in_background }
-
-  // Without the grammar, it goes by the last thing that doesn't just close another.
-  plain = quoting.unquoted(line)
-  words = plain.split_in(ascii_set(" \t;)")).filter(word => not word.is_empty())
-  last = words.last_where(word => not closing_keywords.has(word)) else return false
-  last.ends_with("&") and not last.ends_with("&&")
-}
-
-// Whether the line has bash's &> or &>>. In && and |&, the & is part of another operator.
-pub fn has_ampersand_redirection(line: Str) -> Bool {
-  quoting.unquoted(line).replace("&&", " ").replace("|&", " ").contains("&>")
-}
-
-fn read_line(line: Str) -> (List<Pipeline>, Tail)? {
+// Returns none if the line has syntax that this can't follow.
+pub fn outline(line: Str) -> Outline? {
   var reader = Reader { line, input: scan.new(line) }
   tail = reader.list() catch _ { return none }
-  if reader.input.is_at_end() { (reader.found, tail) } else { none }
+  if not reader.input.is_at_end() { return none }
+  Outline { pipelines: reader.found, ends_in_background: tail.is_in_background }
 }
 
 // What a piece of a line can end with, and so get its exit code from. `pipelines` are positions in
@@ -64,10 +50,9 @@ type UnknownSyntax {}
 // Far more than anyone writes. Running out of stack in a trial would be taken for a freeze.
 const max_nesting = 400
 
-const blanks = ascii_set(" \t")
 const digits = ascii_set("0123456789")
 const name_bytes = ascii_set_where(c => c.is_letter() or c.is_digit() or c == '_')
-const closing_keywords = ["}", "then", "elif", "else", "fi", "do", "done", "esac"]
+pub const closing_keywords = ["}", "then", "elif", "else", "fi", "do", "done", "esac"]
 const redirections = ["<<<", "<<-", "<<", "<&", "<>", "<", ">>", ">&", ">|", ">", "&>>", "&>"]
 
 // Reads commands up to whatever closes them.
@@ -288,84 +273,6 @@ fn Reader.redirection(edit self) -> Bool {
   need(@eat(operator) and @word())
   true
 }
-
-// Returns false if none comes next.
-fn Reader.word(edit self) -> Bool {
-  @skip_blanks()
-  start = @input.offset()
-  while @input.peek_byte() is some(next) and not word_ends.has(next) { @piece(:parentheses) }
-  if @input.offset() == start { return false }
-  @token_end = @input.offset()
-  true
-}
-
-// Reads one character of a word, or all of a quotation or an expansion.
-fn Reader.piece(edit self, inside: Nesting) {
-  max_depth max_nesting
-
-  match quoting.read_piece(edit @input, inside) {
-    :plain | :quoted => {}
-    :doubtful => fail UnknownSyntax {}
-    :opener(:backquotes) => need(quoting.skip_past(edit @input, '`'))
-    :opener(:parentheses) => @expansion()
-    :opener(nesting) => while not @input.eat(nesting.closer) { @piece(nesting) }
-  }
-}
-
-// Reads the rest of $((...)) or $(...).
-fn Reader.expansion(edit self) {
-  if @input.eat("(") {
-    @skip_arithmetic()
-    need(@input.eat(")"))
-  } else {
-    @substitution = @inner_list()
-    need(@eat(")"))
-  }
-}
-
-// Skips past the parenthesis that closes the latest one. Arithmetic is read as if it were between
-// double quotes, so a bar in it isn't a pipe.
-fn Reader.skip_arithmetic(edit self) {
-  var depth = 1
-  while depth > 0 {
-    if @input.eat("(") {
-      depth += 1
-    } else if @input.eat(")") {
-      depth -= 1
-    } else {
-      @piece(:double_quotes)
-    }
-  }
-
-  @token_end = @input.offset()
-}
-
-fn Reader.skip_char(edit self) { need(@input.next() is not none) }
-
-// Only call this between tokens, where a # begins a comment.
-fn Reader.skip_blanks(edit self) {
-  @input.skip_while(blanks)
-  if @input.peek_byte() == '#' { _ = @input.eat_until('\n') }
-}
-
-fn Reader.eat(edit self, token: Str) -> Bool {
-  @skip_blanks()
-  if not @input.eat(token) { return false }
-  @token_end = @input.offset()
-  true
-}
-
-fn Reader.eat_keyword(edit self, keyword: Str) -> Bool {
-  @skip_blanks()
-  @next_word() == keyword and @eat(keyword)
-}
-
-fn Reader.next_word(self) -> Str {
-  rest = @rest()
-  rest[..rest.bytes.find_in(word_ends) else rest.size]
-}
-
-fn Reader.rest(self) -> Str { @line[@input.offset()..] }
 
 fn need(is_there: Bool) {
   if not is_there { fail UnknownSyntax {} }

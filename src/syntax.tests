@@ -1,5 +1,5 @@
 fn pipelines_in(line: Str) -> List<Pipeline> {
-  find_pipelines(line) else panic("it can be followed")
+  outline(line)?.pipelines else panic("it can be followed")
 }
 
 // Each pipeline's parts, with " / " between them.
@@ -86,36 +86,11 @@ test "syntax that only some shells have isn't guessed at" {
     `a | b \`,
     "a $((1) | 2)) | b",
   )
-  expect find_pipelines(line) is none
+  expect outline(line) is none
 }
 
 test "a line that's nested too deeply is given up on" {
-  expect find_pipelines(each("( ", "a $(", `"${`, "f() ").repeat(50_000)) is none
-}
-
-test "the last command may be in the background, however odd the rest of the line is" {
-  opening = each("", "a <(b); ", "( ".repeat(1000) + "a" + ")".repeat(1000) + "; ")
-  for line in ["a&", "(a &);", `{ a & }`, "for a in b; do c & done # d"] {
-    expect ends_in_background(opening + line)
-  }
-
-  for line in ["a & wait", "a & echo done", "a >&2", "a &&", `a \&`, "a '&'", "a # &", `a & b \`] {
-    expect not ends_in_background(opening + line)
-  }
-}
-
-test "a command in the background isn't the last if another comes after it" {
-  expect not ends_in_background(each("(a & b &) | c", "if a & then b; fi", "a $(b &)", "f() (a &)"))
-}
-
-test "&> counts wherever it's an operator" {
-  for line in ["a&>f", "a 2&>>f", `"$(a &> f)"`, "`a &> f`", "a#b &> f", `$# "${a:-'}" &> f \`] {
-    expect has_ampersand_redirection(line)
-  }
-
-  for line in ["a > f 2>&1", "a &&> f b", "a |&> f b", "a & > f", "sh -c 'a &> f'", "a;# &> f"] {
-    expect not has_ampersand_redirection(line)
-  }
+  expect outline(each("( ", "a $(", `"${`, "f() ").repeat(50_000)) is none
 }
 
 const tokens = [
@@ -153,7 +128,7 @@ const tokens = [
 
 test "any line is read to an end, and its parts are in order" (choices: [u8]) {
   line = choices.map(choice => tokens[Int(choice) % tokens.size]).join("") + each("", "a|b")
-  for found in find_pipelines(line) else [] {
+  for found in outline(line)?.pipelines else [] {
     expect found.parts.all(part => not line[part.start..part.end].is_blank())
     expect every at in 1..found.parts.size { found.parts[at - 1].end < found.parts[at].start }
   }
