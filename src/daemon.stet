@@ -9,6 +9,7 @@ import ./extensions
 import ./folder { Folder }
 import ./record { Outcome, Record }
 import ./report
+import ./reserve
 import ./trials { Trial }
 import ./turns
 import ./workload { Workload }
@@ -99,7 +100,7 @@ pub fn attempt(folder: Folder, edit record: Record, trial: Trial) {
 
   number = record.attempts.size + 1
   var load = Workload.new(trial.tests(record.plan), folder.make_logs(number), turns.tests_lock())
-  folder.reserve_room(record)
+  reserve.set_aside(folder, record)
   log(number, trial, "starting")
   record.begin(trial, Clock.now())
   folder.save(record)
@@ -109,7 +110,7 @@ pub fn attempt(folder: Folder, edit record: Record, trial: Trial) {
   folder.save(record) catch io.Error { reason: :full, .. } {
     // A test that's still running would take the room as soon as it was released.
     load.stop_all()
-    folder.release_room()
+    reserve.release(folder)
     folder.save(record)
   }
 

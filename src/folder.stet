@@ -2,24 +2,17 @@
 import error
 import io
 import json
-import random
-import system
 import tasks
-import ./laptop { Laptop }
-import ./plan { Plan }
-import ./record { Attempt, Record }
-
-// Enough for one more attempt in the record, and for the file system's own bookkeeping.
-const reserve_margin_bytes = 64 << 10
+import ./record { Record }
 
 // `occupied` identifies the folder that this process has locked, since `top` may come to name
 // another.
-pub type Folder { top: Path, occupied: io.Stat? = none }
+pub type Folder { pub readonly top: Path, occupied: io.Stat? = none }
 
 pub fn Folder.at(top: Path) -> Folder { Folder { top } }
 
 fn Folder.record_file(self) -> Path { "{@top}/record.json" }
-fn Folder.reserve_file(self) -> Path { "{@top}/reserve" }
+pub fn Folder.reserve_file(self) -> Path { "{@top}/reserve" }
 pub fn Folder.socket(self) -> Path { "{@top}/control.sock" }
 
 // A daemon at work has an exclusive lock on its folder, and anyone else only takes a shared one.
@@ -95,7 +88,7 @@ pub fn Folder.foreign_error(self) -> error.Error {
 
 // Does the work, even in a canceled task, unless the folder is no longer this daemon's. Another one
 // may have a folder of its own at that path by now.
-fn Folder.change(self, work: fn() fails io.Error) {
+pub fn Folder.change(self, work: fn() fails io.Error) {
   tasks.uncanceled(forever, () => {
     if not @is_occupied() { fail @lost_error() }
     work()
@@ -160,7 +153,7 @@ pub fn Folder.sync(self) {
   @change(() => io.sync_parent(@record_file()))
 }
 
-fn encode(record: Record) -> Text {
+pub fn encode(record: Record) -> Text {
   claim is_saved_form(result, record)
 
   json.pretty(json.encode(record)) + "\n"
@@ -168,162 +161,4 @@ fn encode(record: Record) -> Text {
 
 spec fn is_saved_form(contents: [u8], record: Record) -> Bool {
   is_utf8(json.unmarked(contents)) and json.means_as_saved(json.unmarked(contents), record)
-}
-
-// A test may fill the disk. So before it starts, this sets aside the room to record how it ended.
-pub fn Folder.reserve_room(self, record: Record) {
-  claim before io.save(path, _, _) { path == @reserve_file() }
-
-  size = encode(record).size + reserve_margin_bytes
-
-  // Zeros would take no room on a disk that compresses.
-  var noise = random.new(0)
-  filler = List.filled_by(size, _ => u8(noise.below(256)))
-  @change(() => io.save(@reserve_file(), filler))
-}
-
-pub fn Folder.release_room(self) {
-  claim before io.remove(path, _) { path == @reserve_file() }
-
-  @change(() => io.remove(@reserve_file()))
-}
-
-// Takes up the burn-in where it was left, or begins one. The caller has to occupy the folder. If
-// `plan` drops tests, this only checks that it may, and leaves the change to `drop_tests`.
-pub fn Folder.resume(self, plan: Plan, laptop: Laptop) -> Record {
-  claim if succeeds {
-    result.running is none and (result.plan == plan or result.can_drop_to(plan))
-  }
-
-  // A new folder remembers this laptop, and any other keeps the one that it has.
-  claim if succeeds {
-    last Folder.load returned loaded and result.laptop == (loaded?.laptop else laptop)
-  }
-
-  // Another laptop's folder is refused, and left as it is.
-  claim every Folder.load(_) returned loaded {
-    if loaded is some(found) and found.laptop.differs_from(laptop) {
-      fails and Folder.save never called and Folder.release_room never called
-    }
-  }
-
-  // An attempt that was left unfinished is kept as an interruption.
-  claim if succeeds {
-    every Folder.load(_) returned loaded {
-      if loaded is some(found) and found.running is some(was) {
-        result.attempts
-          == found.attempts
-            + [Attempt { trial: was.trial, started: was.started, outcome: :interrupted }]
-      }
-    }
-  }
-
-  // Nothing is saved until the old record has been read, and none of its results or rounds is
-  // dropped.
-  claim before Folder.save(target, saved) {
-    target == self
-      and last Folder.load(source) returned loaded
-      and source == self
-      and carries_on(saved, loaded, plan)
-      and saved.rounds == (loaded?.rounds else 1)
-  }
-
-  claim Folder.save.calls.size <= 1
-  claim if succeeds { last Folder.save(_, saved) returned _ and saved == result }
-
-  // Unless the disk fails it, it only refuses another laptop, or to change a plan that has results,
-  // other than by dropping tests that were in no failure.
-  claim if fails {
-    Folder.load failed _
-      or Folder.release_room failed _
-      or Folder.save failed _
-      or (last Folder.load returned some(found) and found.laptop.differs_from(laptop))
-      or (last Folder.load returned some(found)
-        and found.plan != plan
-        and has_evidence(found)
-        and not may_drop(found, plan))
-  }
-
-  var record = @load() else Record.new(plan, laptop)
-  if record.laptop.differs_from(laptop) { fail @foreign_error() }
-
-  if record.running is some(running) {
-    Log.line(system.unquoted_line("{running.trial.title()} never finished: a possible freeze"))
-  }
-
-  record.recover()
-  if record.plan != plan {
-    // Results only hold for the tests that gave them. Until there are any, a typo can be mended.
-    if record.has_results() {
-      @check_drop(record, plan)
-    } else {
-      record = Record.new(plan, record.laptop, record.rounds)
-    }
-  }
-
-  @release_room()
-  @save(record)
-  record
-}
-
-fn Folder.check_drop(self, record: Record, plan: Plan) {
-  claim succeeds == record.can_drop_to(plan)
-
-  if not plan.shortens(record.plan) {
-    fail error.other("{@top.display()} has results for other tests or another --time")
-  }
-
-  for name in record.plan.left_out_of(plan) {
-    if record.first_failure_with(name) is some(index) {
-      why = system.unquoted_line("{name} can't be dropped, as it was in failed attempt {index + 1}")
-      fail error.other("{@top.display()} has results for other tests, and {why}")
-    }
-  }
-}
-
-// Makes the shorter plan the folder's, and only then says so.
-pub fn Folder.drop_tests(self, edit record: Record, shorter: Plan) {
-  proved require record.running is none and record.can_drop_to(shorter)
-  claim record.plan == shorter and record.is_just_after_drop(old record)
-  claim before Folder.save(target, saved) {
-    target == self and saved.plan == shorter and saved.is_just_after_drop(old record)
-  }
-
-  claim Folder.save.calls.size <= 1
-  claim if succeeds { Folder.save(self, record) returned _ }
-  claim before Log.line(_) { Folder.save returned _ }
-
-  names = record.plan.left_out_of(shorter)
-  record.drop_tests(shorter)
-  @save(record)
-  for name in names {
-    Log.line(system.unquoted_line("dropped {name} from the list"))
-  }
-}
-
-// Whether `next` has just the attempts that it should, given what was found in the folder.
-spec fn carries_on(next: Record, loaded: Record?, plan: Plan) -> Bool {
-  if loaded is some(found) and (found.plan == plan or has_evidence(found)) {
-    next.has_plan_of(found)
-      and next.attempts == match found.running {
-        some(was) => found.attempts
-          + [Attempt { trial: was.trial, started: was.started, outcome: :interrupted }]
-        none => found.attempts
-      }
-  } else {
-    next.attempts.is_empty()
-  }
-}
-
-// An attempt that was left unfinished keeps its tests on the list, as any failure does.
-spec fn may_drop(found: Record, shorter: Plan) -> Bool {
-  found.can_drop_to(shorter) and every test in found.plan.tests {
-    if found.running is some(was) and was.trial.includes(test.name) { shorter.tests.has(test) }
-  }
-}
-
-// Whether the record says anything about the laptop, good or bad.
-spec fn has_evidence(record: Record) -> Bool {
-  record.running is not none
-    or any attempt in record.attempts { attempt.outcome is not :slept | :stopped | :not_run(_, _) }
 }

@@ -18,6 +18,8 @@ import ./folder { Folder }
 import ./laptop { Laptop }
 import ./plan { Plan, TrialTime }
 import ./record { Record, Rounds }
+import ./reserve
+import ./restart
 import ./turns
 import ./workload
 
@@ -56,8 +58,8 @@ claim never uses programs except [daemon.attempt, workload.can_parse]
 claim never uses daemon.attempt except [daemon.run_trials]
 
 // Nothing can replace or remove the record but `Folder.save`. The other two only touch the reserve.
-claim never uses io.save except [Folder.save, Folder.reserve_room]
-claim never uses io.remove except [Folder.release_room]
+claim never uses io.save except [Folder.save, reserve.set_aside]
+claim never uses io.remove except [reserve.release]
 
 claim never uses files except [
   files.read,
@@ -77,35 +79,35 @@ claim before Folder.save(target, now) {
 
 // The first save is made by `resume`, which keeps what it found, once other daemons are locked out.
 claim never uses Folder.save except [
-  Folder.resume,
-  Folder.drop_tests,
+  restart.resume,
+  restart.drop_tests,
   daemon.attempt,
   extensions.raise,
 ]
 
-claim before Folder.resume(target, _, _) {
+claim before restart.resume(target, _, _) {
   any Folder.occupy(place) returned _ { place == target }
 }
 
 // A list isn't recorded, and so none of it is run, until the shell has parsed each of its lines.
-claim before Folder.resume(_, wanted, _) {
+claim before restart.resume(_, wanted, _) {
   every test in wanted.tests { workload.can_parse(test.command) returned true }
 }
 
 // The laptop that `resume` compares with the folder's is this one.
-claim before Folder.resume(_, _, here) { last Laptop.identify returned seen and seen == here }
+claim before restart.resume(_, _, here) { last Laptop.identify returned seen and seen == here }
 
-claim before Folder.drop_tests(target, _, shorter) { Folder.resume(target, shorter) returned _ }
-claim before daemon.attempt(target, _, _) { Folder.resume(target) returned _ }
-claim before extensions.raise(target, _, _) { Folder.resume(target) returned _ }
+claim before restart.drop_tests(target, _, shorter) { restart.resume(target, shorter) returned _ }
+claim before daemon.attempt(target, _, _) { restart.resume(target) returned _ }
+claim before extensions.raise(target, _, _) { restart.resume(target) returned _ }
 
 // Only the tests that this `run` listed are tried, so none that it dropped is.
 claim before daemon.attempt(_, so_far, _) {
-  any Folder.resume(_, wanted, _) returned _ { so_far.plan == wanted }
+  any restart.resume(_, wanted, _) returned _ { so_far.plan == wanted }
 }
 
 // No test is dropped until the last thing that could refuse this `run` has gone well.
-claim before Folder.drop_tests(_, _, _) { net.listen_at returned _ }
+claim before restart.drop_tests(_, _, _) { net.listen_at returned _ }
 
 // A daemon that's turned away by another burn-in hasn't touched its folder.
 claim before Folder.occupy(_) { turns.take_turn returned _ }
@@ -115,15 +117,15 @@ claim before Folder.occupy(_) { turns.take_turn returned _ }
 claim before daemon.attempt(target, _, _) { Folder.hold(target) returned _ }
 
 claim before Folder.hold(target, _) {
-  any Folder.resume(place) returned resumed { place == target and resumed.running is none }
+  any restart.resume(place) returned resumed { place == target and resumed.running is none }
 }
 
 // No file is saved or removed without a fresh look that the folder is still this daemon's.
-claim before io.save(_, _, _) inside Folder.save, Folder.reserve_room {
+claim before io.save(_, _, _) inside Folder.save, reserve.set_aside {
   Folder.is_occupied returned true
 }
 
-claim before io.remove(_, _) inside Folder.release_room { Folder.is_occupied returned true }
+claim before io.remove(_, _) inside reserve.release { Folder.is_occupied returned true }
 
 // The verdicts have the other codes.
 const error_exit_code: u8 = 2
@@ -156,12 +158,12 @@ fn run(take folder: Folder, options: RunOptions) -> u8 {
   wanted = read_plan(options.tests.path(), options.time)
   var turn: io.Lock? = turns.take_turn()
   var lock = folder.occupy()
-  var record = folder.resume(wanted, Laptop.identify())
+  var record = restart.resume(folder, wanted, Laptop.identify())
   listener = net.listen_at(folder.socket())
   lock = folder.hold(lock)
 
   // Only now, since a `run` that's refused drops nothing and raises nothing.
-  if record.plan != wanted { folder.drop_tests(edit record, wanted) }
+  if record.plan != wanted { restart.drop_tests(folder, edit record, wanted) }
   if options.rounds is some(rounds) {
     if rounds < record.rounds {
       Log.line("the folder has {record.rounds} rounds, so carrying on with those")
