@@ -11,7 +11,7 @@ import ./record { Outcome, Record }
 import ./report
 import ./reserve
 import ./trials { Trial }
-import ./turns
+import ./locks
 import ./workload { Workload }
 
 // Returns when there's a verdict, or when the task is canceled, which is a request to stop.
@@ -20,7 +20,7 @@ pub fn run_trials(folder: Folder, edit record: Record) {
   claim before attempt(_, so_far, trial) {
     diagnosis.next_trial(so_far) == trial
       and last workload.wait_until_idle(lock_file) returned true
-      and lock_file == turns.tests_lock()
+      and lock_file == locks.tests_lock()
       and after attempt(_, _, _) returned _ { workload.wait_until_idle returned true }
   }
 
@@ -31,7 +31,7 @@ pub fn run_trials(folder: Folder, edit record: Record) {
     // there.
     is_idle = tasks.cancel_when_with(
       edit record,
-      () => workload.wait_until_idle(turns.tests_lock()),
+      () => workload.wait_until_idle(locks.tests_lock()),
       (edit meanwhile) => extensions.serve(folder, edit meanwhile),
     )
 
@@ -99,7 +99,7 @@ pub fn attempt(folder: Folder, edit record: Record, trial: Trial) {
   claim every Folder.save(place, saved) returned _ { place == folder and record.keeps(saved) }
 
   number = record.attempts.size + 1
-  var load = Workload.new(trial.tests(record.plan), folder.make_logs(number), turns.tests_lock())
+  var load = Workload.new(trial.tests(record.plan), folder.make_logs(number), locks.tests_lock())
   reserve.set_aside(folder, record)
   log(number, trial, "starting")
   record.begin(trial, Clock.now())

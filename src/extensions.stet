@@ -7,7 +7,7 @@ import tasks
 import server/mailbox
 import ./folder { Folder }
 import ./record { Record, Rounds }
-import ./turns
+import ./locks
 
 pub type Answer = confirmed | refused(why: Text)
 
@@ -41,7 +41,7 @@ pub fn wait_for_more(folder: Folder, edit record: Record) -> io.Lock? {
 
   // Nothing is raised while another burn-in is under way.
   claim before raise(_, so_far, rounds) {
-    rounds == so_far.rounds or last turns.take_turn returned _
+    rounds == so_far.rounds or last locks.take_turn returned _
   }
 
   finished_rounds = record.rounds
@@ -50,7 +50,7 @@ pub fn wait_for_more(folder: Folder, edit record: Record) -> io.Lock? {
 
     var turn: io.Lock? = none
     if rounds > finished_rounds {
-      turn = turns.take_turn() catch e {
+      turn = locks.take_turn() catch e {
         Extensions.reply(ticket, :refused("{e}"))
         continue
       }
@@ -85,13 +85,13 @@ pub fn raise(folder: Folder, edit record: Record, rounds: Rounds) {
   claim every Folder.save(place, saved) returned _ { place == folder and record.keeps(saved) }
 
   // A save can fail with its file already in place, so even the folder's own number is synced.
-  if rounds == record.rounds and folder.holds(record) { return folder.sync() }
+  if rounds == record.rounds and folder.has_record(record) { return folder.sync() }
 
   var raised = record
   raised.raise_rounds(rounds)
   save_without_blocking(folder, raised) catch e {
     // If the new number is in the file after all, the next save mustn't lower it.
-    if not folder.holds(record) { record = raised }
+    if not folder.has_record(record) { record = raised }
     fail e
   }
 
@@ -116,5 +116,5 @@ spec fn only_gains_rounds(later: Record, earlier: Record) -> Bool {
 
 spec fn is_on_disk(folder: Folder, record: Record) -> Bool {
   Folder.save(folder, record) returned _
-    or (Folder.holds(folder, record) returned true and Folder.sync(folder) returned _)
+    or (Folder.has_record(folder, record) returned true and Folder.sync(folder) returned _)
 }

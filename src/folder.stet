@@ -137,7 +137,7 @@ pub fn Folder.save(self, record: Record) {
 }
 
 // Whether the file is seen to have this very record.
-pub fn Folder.holds(self, record: Record) -> Bool {
+pub fn Folder.has_record(self, record: Record) -> Bool {
   claim if result {
     any Folder.load(source) returned found { source == self and found == record }
   }

@@ -20,7 +20,7 @@ import ./plan { Plan, TrialTime }
 import ./record { Record, Rounds }
 import ./reserve
 import ./restart
-import ./turns
+import ./locks
 import ./workload
 
 // Runs overlapping stress tests on a laptop, and narrows down which of them make it freeze.
@@ -110,7 +110,7 @@ claim before daemon.attempt(_, so_far, _) {
 claim before restart.drop_tests(_, _, _) { net.listen_at returned _ }
 
 // A daemon that's turned away by another burn-in hasn't touched its folder.
-claim before Folder.occupy(_) { turns.take_turn returned _ }
+claim before Folder.occupy(_) { locks.take_turn returned _ }
 
 // A daemon is seen to be at work before it begins any trial, and never before it has closed the one
 // that a killed daemon left.
@@ -156,7 +156,7 @@ fn read_plan(file: Path, trial_time: TrialTime) -> Plan {
 
 fn run(take folder: Folder, options: RunOptions) -> u8 {
   wanted = read_plan(options.tests.path(), options.time)
-  var turn: io.Lock? = turns.take_turn()
+  var turn: io.Lock? = locks.take_turn()
   var lock = folder.occupy()
   var record = restart.resume(folder, wanted, Laptop.identify())
   listener = net.listen_at(folder.socket())

@@ -11,7 +11,7 @@ import ../main {
   freeze_in, on_laptop, on_laptop_with_pair, outcomes, refusal, run_line, saved, stopped,
   trials_from, under_way,
 }
-import ../turns
+import ../locks
 
 with scenarios
 
@@ -96,7 +96,7 @@ test "extend takes its turn with other burn-ins" {
 
 test "extend is answered while the daemon waits for an earlier test to go" {
   on_laptop_with_pair(() => {
-    _earlier_test = io.lock(turns.tests_lock(), shared: true)
+    _earlier_test = io.lock(locks.tests_lock(), shared: true)
     _ = start_command(brief_run)
     wait(1s)
     expect ask_for(2) == confirmed(2) and saved().rounds == 2 and commands_started().is_empty()

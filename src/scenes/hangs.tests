@@ -6,7 +6,7 @@ import ../main {
   ask_status, ask_to_stop, commands_started, on_laptop, outcomes, run_line, saved, script, stopped,
   suspend,
 }
-import ../turns
+import ../locks
 
 with scenarios
 
@@ -113,7 +113,7 @@ test "a freeze while the tests are starting counts too" {
     set_disk_fault(:slow(1s))
     process = start_command(run_line)
     while not process.stderr().contains("starting") { wait(100ms) }
-    obstacle = io.lock(turns.tests_lock())
+    obstacle = io.lock(locks.tests_lock())
     wait(10s)
     expect saved().running is not none and commands_started().is_empty()
 
@@ -130,7 +130,7 @@ test "a freeze while the tests are stopping counts too, but a test that's slow t
     script("churn", Script { steps: [:sleep(24h)], ignores_signals: true })
     _ = start_command(run_line)
     wait(10s)
-    slow_process = io.lock(turns.tests_lock(), shared: true)
+    slow_process = io.lock(locks.tests_lock(), shared: true)
 
     // At 65s the daemon is waiting for a test to heed SIGTERM, and at 75s for a killed one to go.
     wait(each(55s, 65s))
@@ -147,7 +147,7 @@ test "a freeze that the daemon has seen isn't forgotten at a later stop" {
   on_laptop(() => {
     _ = start_command(run_line)
     wait(10s)
-    _slow_process = io.lock(turns.tests_lock(), shared: true)
+    _slow_process = io.lock(locks.tests_lock(), shared: true)
     wait(55s)
     main_host().pause(45s)
     wait(55s)

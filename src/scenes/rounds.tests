@@ -6,7 +6,7 @@ import ../main {
   on_laptop_with_pair, puzzled_reply, refusal, saved, send_line, stopped, trials_from, under_way,
   wait_for_attempt,
 }
-import ../turns
+import ../locks
 
 with scenarios
 
@@ -112,7 +112,7 @@ test "a folder from before rounds has one, and a run that's refused raises nothi
     expect run_command("run --folder burn --tests tests --rounds 3 --time 5s")
       == refusal(`"burn" has results for other tests or another --time`)
 
-    _other_burn_in = turns.take_turn()
+    _other_burn_in = locks.take_turn()
     expect run_command("{brief_run} --rounds 3") == refusal(under_way)
     expect read_file("burn/record.json") == older
     expect ask_status() == CommandResult {

@@ -5,7 +5,7 @@ import server/scenarios { start_command, wait }
 import ../main {
   ask_to_stop, commands_started, on_laptop, outcomes, run_line, saved, script, stopped, suspend,
 }
-import ../turns
+import ../locks
 
 with scenarios
 
@@ -13,7 +13,7 @@ test "a test that can't be killed counts against its trial, and no other runs be
   on_laptop(() => {
     process = start_command(run_line)
     wait(10s)
-    hung_process = io.lock(turns.tests_lock(), shared: true)
+    hung_process = io.lock(locks.tests_lock(), shared: true)
     expect process.wait_for_exit(10m) == 2 and process.stderr().contains("restart the laptop")
     expect outcomes() == [:stuck] and commands_started().size == 3
 
@@ -32,7 +32,7 @@ test "a test that can't be killed counts even if the trial ended early" {
     if not has_slept { script("spin", Script { steps: [:sleep(30s)], code: 1 }) }
     process = start_command(run_line)
     wait(10s)
-    _hung_process = io.lock(turns.tests_lock(), shared: true)
+    _hung_process = io.lock(locks.tests_lock(), shared: true)
     if has_slept { suspend() }
     expect process.wait_for_exit(10m) == 2 and process.stderr().contains("restart the laptop")
     expect outcomes() == [:stuck]
@@ -43,7 +43,7 @@ test "a stop while the daemon waits for a killed test to go isn't a failure" {
   on_laptop(() => {
     _ = start_command(run_line)
     wait(10s)
-    _slow_process = io.lock(turns.tests_lock(), shared: true)
+    _slow_process = io.lock(locks.tests_lock(), shared: true)
     wait(1m)
     expect ask_to_stop() == stopped and outcomes() == [:stopped]
   })
@@ -54,7 +54,7 @@ test "a stop during that wait doesn't wipe out an error" {
     script("spin", Script { steps: [:sleep(30s)], code: 1 })
     _ = start_command(run_line)
     wait(10s)
-    _slow_process = io.lock(turns.tests_lock(), shared: true)
+    _slow_process = io.lock(locks.tests_lock(), shared: true)
     wait(1m)
     expect ask_to_stop() == stopped and outcomes() == [:test_failed("cpu", :exited(1))]
   })
