@@ -7,11 +7,11 @@ import tasks
 import ./diagnosis
 import ./extensions
 import ./folder { Folder }
+import ./locks
 import ./record { Outcome, Record }
 import ./report
 import ./reserve
 import ./trials { Trial }
-import ./locks
 import ./workload { Workload }
 
 // Returns when there's a verdict, or when the task is canceled, which is a request to stop.

@@ -6,8 +6,8 @@ import io
 import tasks
 import server/mailbox
 import ./folder { Folder }
-import ./record { Record, Rounds }
 import ./locks
+import ./record { Record, Rounds }
 
 pub type Answer = confirmed | refused(why: Text)
 

@@ -1,13 +1,13 @@
-// The folder in which one laptop's burn-in is remembered.
+// The folder in which one laptop's burn-in is remembered: its files, and saving the record there.
+// locks.stet says who may use it.
 import error
 import io
 import json
 import tasks
 import ./record { Record }
 
-// `occupied` identifies the folder that this process has locked, since `top` may come to name
-// another.
-pub type Folder { pub readonly top: Path, occupied: io.Stat? = none }
+// `pinned` identifies the folder that this daemon has locked, since `top` may come to name another.
+pub type Folder { pub readonly top: Path, pinned: io.Stat? = none }
 
 pub fn Folder.at(top: Path) -> Folder { Folder { top } }
 
@@ -15,63 +15,22 @@ fn Folder.record_file(self) -> Path { "{@top}/record.json" }
 pub fn Folder.reserve_file(self) -> Path { "{@top}/reserve" }
 pub fn Folder.socket(self) -> Path { "{@top}/control.sock" }
 
-// A daemon at work has an exclusive lock on its folder, and anyone else only takes a shared one.
-// The lock is on the folder itself, so removing a file can't undo it, and the system releases it
-// however its process ends.
-//
-// Returns none if a daemon is at work here. Otherwise none can begin until the result is dropped.
-fn Folder.share(self) -> io.Lock? {
-  io.lock("{@top}/", 0s, shared: true) catch io.Error { reason: :busy, .. } { none }
+// Remembers which folder this daemon has locked.
+pub fn Folder.pin(edit self, identity: io.Stat) { @pinned = identity }
+
+pub fn Folder.is_pinned_to(self, identity: io.Stat) -> Bool {
+  @pinned is some(locked) and locked.is_same_file(identity)
 }
 
-// Makes the folder if it's new, and checks that no daemon has it. The caller needs the laptop's
-// turn, which keeps other daemons out until `hold` does.
-pub fn Folder.occupy(edit self) -> io.Lock {
-  io.make_private_folders(@top)
-  lock = @share() else fail error.other("another daemon is using {@top.display()}")
-  @occupied = @identity_of(lock)
-  lock
-}
-
-// Trades the lock from `occupy` for that of a daemon at work. From then on, an attempt that the
-// record calls running is taken for this daemon's, so a killed one's has to be closed first.
-pub fn Folder.hold(self, take shared: io.Lock) -> io.Lock {
-  claim if succeeds { last io.lock(_, _, is_shared) returned _ and not is_shared }
-
-  _ = take shared
-  lock = io.lock("{@top}/")
-  if @occupied is not some(first) or not first.is_same_file(@identity_of(lock)) {
-    fail @lost_error()
-  }
-
-  lock
-}
-
-fn Folder.identity_of(self, lock: io.Lock) -> io.Stat {
-  match Disk.stat_file(lock.file) {
-    :ok(identity) => identity
-    :failed(reason) => fail io.error(@top, reason)
-  }
-}
-
-// Does the work, and tells it whether a daemon is at work here, with or without its socket. If not,
-// none begins a trial meanwhile.
-pub fn Folder.look<T: Owned, E>(self, work: fn(Bool) -> T fails E) -> T {
-  lock = @share() catch io.Error { reason: :missing | :not_folder, .. } { return work(false) }
-  work(lock is none)
-}
-
-// Whether the path still leads to the folder that this process locked.
-fn Folder.is_occupied(self) -> Bool {
-  @occupied is some(locked) and io.stat(@top) is some(found) and found.is_same_file(locked)
-}
+// Whether the path still leads to the folder that this daemon locked.
+fn Folder.is_in_place(self) -> Bool { io.stat(@top) is some(found) and @is_pinned_to(found) }
 
 // Returns true once someone has moved, removed or emptied the folder, or false if the task is
 // canceled first.
 pub fn Folder.wait_until_lost(self) -> Bool {
   while tasks.sleep(1s) is :woke {
     // A disk that can't answer is left for the next save to report.
-    is_there = (@is_occupied() and io.exists(@record_file())) catch _ { true }
+    is_there = (@is_in_place() and io.exists(@record_file())) catch _ { true }
     if not is_there { return true }
   }
 
@@ -90,7 +49,7 @@ pub fn Folder.foreign_error(self) -> error.Error {
 // may have a folder of its own at that path by now.
 pub fn Folder.change(self, work: fn() fails io.Error) {
   tasks.uncanceled(forever, () => {
-    if not @is_occupied() { fail @lost_error() }
+    if not @is_in_place() { fail @lost_error() }
     work()
   })
 }

@@ -1,4 +1,5 @@
 import system { FakeDisk }
+import ./locks
 import ./plan as plans
 import ./record { Outcome }
 
@@ -6,7 +7,8 @@ with Fs, Disk, FileInfo, FileControl = FakeDisk.new()
 
 pub fn new_folder() -> Folder {
   var folder = Folder.at("burn")
-  _ = folder.occupy()
+  io.make_folders("/dev/shm")
+  _ = locks.for_startup(edit folder)
   folder
 }
 

@@ -16,11 +16,11 @@ import ./daemon
 import ./extensions { Extensions }
 import ./folder { Folder }
 import ./laptop { Laptop }
+import ./locks { DaemonLocks }
 import ./plan { Plan, TrialTime }
 import ./record { Record, Rounds }
 import ./reserve
 import ./restart
-import ./locks
 import ./workload
 
 // Runs overlapping stress tests on a laptop, and narrows down which of them make it freeze.
@@ -86,7 +86,7 @@ claim never uses Folder.save except [
 ]
 
 claim before restart.resume(target, _, _) {
-  any Folder.occupy(place) returned _ { place == target }
+  any locks.for_startup(place) returned _ { place == target }
 }
 
 // A list isn't recorded, and so none of it is run, until the shell has parsed each of its lines.
@@ -110,22 +110,22 @@ claim before daemon.attempt(_, so_far, _) {
 claim before restart.drop_tests(_, _, _) { net.listen_at returned _ }
 
 // A daemon that's turned away by another burn-in hasn't touched its folder.
-claim before Folder.occupy(_) { locks.take_turn returned _ }
+claim before locks.enter(_) { locks.take_turn returned _ }
 
 // A daemon is seen to be at work before it begins any trial, and never before it has closed the one
 // that a killed daemon left.
-claim before daemon.attempt(target, _, _) { Folder.hold(target) returned _ }
+claim before daemon.attempt(target, _, _) { DaemonLocks.go_to_work(_, target) returned _ }
 
-claim before Folder.hold(target, _) {
+claim before DaemonLocks.go_to_work(_, target) {
   any restart.resume(place) returned resumed { place == target and resumed.running is none }
 }
 
 // No file is saved or removed without a fresh look that the folder is still this daemon's.
 claim before io.save(_, _, _) inside Folder.save, reserve.set_aside {
-  Folder.is_occupied returned true
+  Folder.is_in_place returned true
 }
 
-claim before io.remove(_, _) inside reserve.release { Folder.is_occupied returned true }
+claim before io.remove(_, _) inside reserve.release { Folder.is_in_place returned true }
 
 // The verdicts have the other codes.
 const error_exit_code: u8 = 2
@@ -156,11 +156,10 @@ fn read_plan(file: Path, trial_time: TrialTime) -> Plan {
 
 fn run(take folder: Folder, options: RunOptions) -> u8 {
   wanted = read_plan(options.tests.path(), options.time)
-  var turn: io.Lock? = locks.take_turn()
-  var lock = folder.occupy()
+  var held = locks.for_startup(edit folder)
   var record = restart.resume(folder, wanted, Laptop.identify())
   listener = net.listen_at(folder.socket())
-  lock = folder.hold(lock)
+  held.go_to_work(folder)
 
   // Only now, since a `run` that's refused drops nothing and raises nothing.
   if record.plan != wanted { restart.drop_tests(folder, edit record, wanted) }
@@ -177,7 +176,7 @@ fn run(take folder: Folder, options: RunOptions) -> u8 {
   sockets.receive_signals([:term, :int, :hup, :quit, :tstp], signals => {
     with Shutdown = ShutdownState.new(), Extensions = mailbox.new() {
       tasks.cancel_when(
-        () => work_until_stopped(folder, edit record, edit turn, signals),
+        () => work_until_stopped(folder, edit record, edit held.turn, signals),
         () => control.serve(listener, folder),
       )
     }
@@ -225,7 +224,7 @@ fn status(folder: Folder) -> u8 {
 
   reply = control.ask(folder, :status)
   if reply is some(other) and other is not :status(_) { fail unexpected(other) }
-  (loaded, is_live) = folder.look(has_daemon => (folder.load(), has_daemon))
+  (loaded, is_live) = locks.load_and_look(folder)
   record = loaded else fail error.other("no burn-in has been started in that folder")
   found = if reply is some(:status(live)) { live } else { Status.of(record, is_live) }
 
@@ -267,7 +266,7 @@ fn stop(folder: Folder) -> u8 {
 // Returns none only if there's no daemon.
 fn tell_daemon(folder: Folder, request: control.Request) -> Reply? {
   reply = control.ask(folder, request)
-  if reply is none and folder.look(has_daemon => has_daemon) {
+  if reply is none and locks.has_daemon(folder) {
     fail error.other("the daemon is running but can't be reached; SIGTERM still stops it")
   }
 

@@ -7,7 +7,7 @@ import ./plan { Plan }
 import ./record { Attempt, Record }
 import ./reserve
 
-// Takes up the burn-in where it was left, or begins one. The caller has to occupy the folder. If
+// Takes up the burn-in where it was left, or begins one. The caller needs a daemon's locks. If
 // `plan` drops tests, this only checks that it may, and leaves the change to `drop_tests`.
 pub fn resume(folder: Folder, plan: Plan, laptop: Laptop) -> Record {
   claim if succeeds {

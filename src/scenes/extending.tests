@@ -6,12 +6,12 @@ import server/scenarios {
   CommandResult, power_loss, run_command, set_disk_fault, start_command, wait, write_file,
 }
 import ../diagnosis
+import ../locks
 import ../main {
   ask_for, ask_status, ask_to_stop, attempts_under, brief_run, commands_started, fill_disk,
   freeze_in, on_laptop, on_laptop_with_pair, outcomes, refusal, run_line, saved, stopped,
   trials_from, under_way,
 }
-import ../locks
 
 with scenarios
 

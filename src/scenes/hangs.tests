@@ -2,11 +2,11 @@
 import exec { Script }
 import io
 import server/scenarios { main_host, move_clock, set_disk_fault, start_command, wait, write_file }
+import ../locks
 import ../main {
   ask_status, ask_to_stop, commands_started, on_laptop, outcomes, run_line, saved, script, stopped,
   suspend,
 }
-import ../locks
 
 with scenarios
 

@@ -1,12 +1,12 @@
 // A folder remembers its rounds, which `run` can raise and nothing can lower.
 import io
 import server/scenarios { CommandResult, read_file, run_command, start_command, wait, write_file }
+import ../locks
 import ../main {
   ask_for, ask_status, ask_to_stop, attempts_under, brief_run, freeze_in, older_record, on_laptop,
   on_laptop_with_pair, puzzled_reply, refusal, saved, send_line, stopped, trials_from, under_way,
   wait_for_attempt,
 }
-import ../locks
 
 with scenarios
 

@@ -2,10 +2,10 @@
 import exec { Script }
 import io
 import server/scenarios { start_command, wait }
+import ../locks
 import ../main {
   ask_to_stop, commands_started, on_laptop, outcomes, run_line, saved, script, stopped, suspend,
 }
-import ../locks
 
 with scenarios
 
