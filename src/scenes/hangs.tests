@@ -125,6 +125,22 @@ test "a freeze while the tests are starting counts too" {
   })
 }
 
+test "it's a freeze too if starting a test again holds the trial up for 30 seconds" {
+  on_laptop(() => {
+    write_file("tests", "cpu: spin")
+    script("spin", Script { steps: [:sleep(5s)] })
+    _ = start_command(run_line)
+    wait(1s)
+
+    // This gets the tests' lock as the test ends, and so holds the daemon at its next start.
+    obstacle = io.lock(locks.tests_lock())
+    wait(45s)
+    _ = take obstacle
+    wait(5s)
+    expect outcomes() is [:stalled(_)]
+  })
+}
+
 test "a freeze while the tests are stopping counts too, but a test that's slow to go doesn't" {
   on_laptop(() => {
     script("churn", Script { steps: [:sleep(24h)], ignores_signals: true })

@@ -61,6 +61,7 @@ test "an alarm ends the trial as an exit would, whatever the line does next" {
     (alarm, outcome) = each(
       ("3\n", Outcome.test_failed("mem", :exited(3))),
       ("127\n", Outcome.not_run("mem", :no_program)),
+      ("0\n", Outcome.not_run("mem", :left_work_behind)),
     )
 
     steps: List<exec.ScriptStep> = [:sleep(30s), :stdout(alarm), :sleep(each(0s, 24h))]
