@@ -24,6 +24,10 @@ const shutdown_margin = 2s
 // How long a killed test may take to go. One that's flushing an old disk can need a while.
 const dying_time = 2m
 
+// How long a trial may run past its time, to hear how a test exited. That isn't known until all
+// that the test left behind has gone, and other tests may keep exiting meanwhile.
+const longest_overtime = 2m
+
 // Each test's output goes to a file in `logs`. Its processes inherit a shared lock on `lock_file`,
 // so the kernel knows whether any of them is left, even if the daemon that started it is gone.
 pub type Workload {
@@ -130,7 +134,7 @@ fn Workload.see_through(edit self, trial_time: Duration) -> Outcome {
 
   claim if succeeds and result is not :stuck {
     (result is :stopped and stop_follows_soon returned true)
-      or every trouble_in(_, _) returned trouble { trouble is none or result == trouble }
+      or every trouble_in(_) returned trouble { trouble is none or result == trouble }
   }
 
   // Nothing is held against the laptop without a look for a request to stop.
@@ -165,10 +169,10 @@ fn is_stop_requested() -> Bool { tasks.is_canceled() }
 
 fn stop_follows_soon() -> Bool { tasks.sleep(shutdown_margin) is not :woke }
 
-// Whether the stopwatch has seen no break, and each test that has ended finished well.
+// Whether the stopwatch has seen no break, and there was no alarm or bad ending.
 spec fn was_unbroken() -> Bool {
   (every Stopwatch.advance(_, _) returned interruption { interruption is none })
-    and (every trouble_in(_, _) returned trouble { trouble is none })
+    and (every trouble_in(_) returned trouble { trouble is none })
 }
 
 fn Workload.keep_running(edit self, trial_time: Duration) -> Outcome {
@@ -205,15 +209,14 @@ fn Workload.keep_running(edit self, trial_time: Duration) -> Outcome {
     if is_stop_requested() { return :stopped }
     if watch.advance(stopwatch.read_clocks()) is some(interruption) { return interruption }
     while @commands.next() is some(event) {
-      if ending_in(event) is some((name, ending)) and trouble_in(name, ending) is some(trouble) {
+      if trouble_in(event) is some(trouble) {
         return if stop_follows_soon() { :stopped } else { trouble }
       }
     }
 
-    // If a test has just exited, the trial runs on until it's known how. Other tests may keep
-    // exiting meanwhile, so that has a limit.
+    // If a test has just exited, the trial runs on until it's known how.
     overtime = watch.elapsed - trial_time
-    if overtime >= 0s and (overtime >= dying_time or not @has_unheard_exit()) {
+    if overtime >= 0s and (overtime >= longest_overtime or not @has_unheard_exit()) {
       return :completed(watch.elapsed)
     }
 
@@ -289,36 +292,44 @@ fn Workload.start(self, test: Test) -> exec.StartResult {
   exec.start(exec.any_shell("/bin/sh", watched.script), options)
 }
 
-// An alarm counts as the test's exit, though its line may still be running.
-fn ending_in(event: children.Event<Name>) -> (Name, exec.RunResult)? {
+// Says what's wrong, if the event is an alarm or a test's bad ending.
+fn trouble_in(event: children.Event<Name>) -> Outcome? {
   match event {
-    :exited(name, ending) => (name, ending)
-    :output(name, bytes) => {
-      code = try pipelines.alarms_in(bytes).first()
-      (name, exec.RunResult { status: :exited(code) })
-    }
+    :exited(test, ending) => trouble_with_ending(test, ending)
+    // The line has earned this code, though it may still be running.
+    :output(test, bytes) => trouble_with_code(test, try pipelines.alarms_in(bytes).first())
     :error(_, _) | :writable(_) => none
   }
 }
 
 // Says what's wrong with how a command ended, or none if it finished well.
-fn trouble_in(test: Name, ending: exec.RunResult) -> Outcome? {
+fn trouble_with_ending(test: Name, ending: exec.RunResult) -> Outcome? {
   claim (result is none) == (ending.status is :exited(0) and ending.complete)
   claim (result is some(:test_failed(_, _)))
     == (ending.status is :killed(_)
       or (ending.status is :exited(code) and code is not 0 | 126 | 127))
 
   match ending.status {
-    // A command that puts its work in the background would otherwise pass without doing any.
-    :exited(0) => if ending.complete { none } else { :not_run(test, :left_work_behind) }
-    // These are the shell's codes for a program that it can't run, or can't find.
-    :exited(126 | 127) => :not_run(test, :no_program)
-    :exited(code) => :test_failed(test, :exited(code))
+    :exited(0) if ending.complete => none
+    :exited(code) => trouble_with_code(test, code)
     :killed(signal) => :test_failed(test, :killed(signal))
     :needs_terminal => :not_run(test, :needs_terminal)
     :not_runnable => :not_run(test, :no_program)
     :failed(reason) => :not_run(test, :refused("{reason}"))
     :timed_out | :too_large | :canceled => panic("a running test has no limits, and wasn't stopped")
+  }
+}
+
+// Says whose fault it is that a test didn't finish well, going by its exit code.
+fn trouble_with_code(test: Name, code: Int) -> Outcome {
+  claim (result is :test_failed(_, _)) == (code is not 0 | 126 | 127)
+
+  match code {
+    // A command that puts its work in the background would otherwise pass without doing any.
+    0 => :not_run(test, :left_work_behind)
+    // These are the shell's codes for a program that it can't run, or can't find.
+    126 | 127 => :not_run(test, :no_program)
+    else => :test_failed(test, :exited(code))
   }
 }
 
