@@ -39,8 +39,10 @@ pub fn commands_started() -> List<Text> {
   Exec.calls.filter(words => words[1] == "-c").map(words => words[2])
 }
 
+// A trial has two stopwatches, and each sees the jump at its next look.
 pub fn suspend() {
-  Process.read_clock.answer_next(Process.read_clock(:since_boot) + (8h).micros() * 1000)
+  after_sleep = Process.read_clock(:since_boot) + (8h).micros() * 1000
+  for _ in 0..2 { Process.read_clock.answer_next(after_sleep) }
 }
 
 pub fn fill_disk() {

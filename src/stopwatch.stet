@@ -11,7 +11,7 @@ pub const tick = 250ms
 const shortest_hang = 5s
 
 // A laptop that doesn't let the daemon run for this long has frozen, even if it then recovers.
-const longest_gap = 30s
+const shortest_stall = 30s
 
 // The two clocks aren't read at the same instant, so they never agree exactly.
 const shortest_sleep = 1s
@@ -27,7 +27,12 @@ pub fn read_clocks() -> Reading {
   }
 }
 
-pub type Stopwatch { pub readonly latest: Reading, pub readonly elapsed: Duration }
+pub type Stopwatch {
+  pub readonly latest: Reading,
+  pub readonly elapsed: Duration,
+  longest_stall: Duration? = none,
+}
+  claim if @longest_stall is some(gap) { gap >= 30s }
 
 pub fn Stopwatch.new(now: Reading) -> Stopwatch {
   claim result.latest == now and result.elapsed == 0s
@@ -46,6 +51,7 @@ pub fn Stopwatch.advance(edit self, now: Reading) -> Outcome? {
   // Half a minute without a look is a freeze, and nothing else is.
   claim (result is some(:stalled(_))) == (now.awake - old @latest.awake >= 30s)
   claim result is none | some(:stalled(_) | :slept)
+  claim (@longest_stall is none) == (old @longest_stall is none and result is not some(:stalled(_)))
 
   // A second that the laptop spent asleep is always a break.
   claim if result is none {
@@ -56,29 +62,26 @@ pub fn Stopwatch.advance(edit self, now: Reading) -> Outcome? {
   asleep = now.since_boot - @latest.since_boot - gap
   @latest = now
   if gap < shortest_hang { @elapsed += gap }
-  if gap >= longest_gap { :stalled(gap) } else if asleep >= shortest_sleep { :slept } else { none }
+  if gap >= shortest_stall {
+    @longest_stall = max(gap, @longest_stall else gap)
+    return :stalled(gap)
+  }
+
+  if asleep >= shortest_sleep { :slept } else { none }
 }
 
-// Does the work while another task looks at the clock, so the work may wait as long as it needs to.
+// Does the work while another task keeps a stopwatch, so the work may wait as long as it needs to.
 // Returns its outcome, and for how long the laptop froze meanwhile, if it did. Canceling the task
 // is a request to stop, and ends the looking, since a shutdown can cause a stall itself.
 pub fn watch_for_stall<E>(work: fn() -> Outcome fails E) -> (Outcome, Duration?) {
   claim if succeeds and result.1 is some(gap) { gap >= 30s }
 
-  var gaps = Gaps { latest_look: Clock.monotonic(), longest: 0s }
-  outcome = tasks.cancel_when_with(edit gaps, work, (edit so_far) => {
-    while tasks.sleep(tick) is :woke { so_far.look() }
+  var watch = Stopwatch.new(read_clocks())
+  outcome = tasks.cancel_when_with(edit watch, work, (edit so_far) => {
+    while tasks.sleep(tick) is :woke { _ = so_far.advance(read_clocks()) }
   })
 
   // The work may have been first to run after a freeze.
-  if not tasks.is_canceled() { gaps.look() }
-  (outcome, if gaps.longest >= longest_gap { gaps.longest } else { none })
-}
-
-type Gaps { latest_look: MonotonicTime, longest: Duration }
-
-fn Gaps.look(edit self) {
-  now = Clock.monotonic()
-  @longest = max(@longest, now - @latest_look)
-  @latest_look = now
+  if not tasks.is_canceled() { _ = watch.advance(read_clocks()) }
+  (outcome, watch.longest_stall)
 }

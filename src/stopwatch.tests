@@ -1,3 +1,7 @@
+import unix { FakeProcess }
+
+with Process = FakeProcess.new()
+
 fn reading(awake: Duration, asleep: Duration = 0s) -> Reading {
   Reading { awake: MonotonicTime.distant_past() + awake, since_boot: 1h + awake + asleep }
 }

@@ -78,20 +78,25 @@ pub fn wait_until_idle(lock_file: Path) -> Bool {
 pub fn Workload.run(edit self, trial_time: Duration) -> Outcome {
   claim if succeeds and result is :completed(ran_for) { ran_for >= trial_time }
 
-  // The outcome is `see_through`'s, unless a freeze was seen.
+  // A freeze that either stopwatch saw is on the record as one, whatever else happened.
+  claim if succeeds {
+    every Stopwatch.advance(_, _) returned seen {
+      if seen is some(:stalled(_)) { evidence_of(result) is :interruption }
+    }
+  }
+
+  // Nothing else is a stall.
+  claim if succeeds and result is :stalled(_) { Stopwatch.advance returned some(:stalled(_)) }
+
+  // The outcome is `see_through`'s, unless the second stopwatch saw a freeze.
   claim if succeeds {
     last Workload.see_through returned outcome
       and last stopwatch.watch_for_stall returned (_, stall)
       and (result == outcome or (stall is some(gap) and gap >= 30s and result == :stalled(gap)))
   }
 
-  // A freeze that was seen is on the record as one, whatever else happened in the trial.
-  claim if succeeds {
-    last stopwatch.watch_for_stall returned (_, stall)
-      and (stall is none or evidence_of(result) is :interruption)
-  }
-
-  // The stopwatch only covers the trial's time, and a laptop may freeze as tests start or stop.
+  // The stopwatch in `keep_running` only covers the trial's time. So a second one looks out for a
+  // freeze as the tests start or stop.
   (outcome, stall) = stopwatch.watch_for_stall(() => @see_through(trial_time))
   if stall is some(gap) { :stalled(gap) } else { outcome }
 }
@@ -144,9 +149,9 @@ fn Workload.see_through(edit self, trial_time: Duration) -> Outcome {
       :test_failed(_, _) => last stop_follows_soon returned false
       :stuck => last wait_until_idle returned false
         and after wait_until_idle(_) returned _ { is_stop_requested returned false }
-      :stalled(_) => last Stopwatch.advance returned some(:stalled(_))
+      :slept | :stalled(_) => last Stopwatch.advance returned seen and seen == result
       :interrupted => false
-      :completed(_) | :slept | :stopped | :not_run(_, _) => true
+      :completed(_) | :stopped | :not_run(_, _) => true
     }
   }
 
