@@ -24,7 +24,15 @@ pub fn run_trials(folder: Folder, edit record: Record) {
       and after attempt(_, _, _) returned _ { workload.wait_until_idle returned true }
   }
 
+  // No save loses anything that the record or an earlier save had, and nor does the record.
+  claim before Folder.save(place, saved) { folder.loses_nothing(place, saved, old record) }
+  claim if succeeds {
+    record.keeps(old record) and folder.saves_are_kept_in(record)
+  }
+
   while diagnosis.next_trial(record) is some(trial) {
+    invariant record.keeps(old record) and folder.saves_are_kept_in(record)
+
     rounds = record.rounds
 
     // A test wouldn't be running alone if part of an earlier one, from any folder, were still
@@ -97,6 +105,7 @@ pub fn attempt(folder: Folder, edit record: Record, trial: Trial) {
   }
 
   claim every Folder.save(place, saved) returned _ { place == folder and record.keeps(saved) }
+  claim before Folder.save(place, saved) { folder.loses_nothing(place, saved, old record) }
 
   number = record.attempts.size + 1
   var load = Workload.new(trial.tests(record.plan), folder.make_logs(number), locks.tests_lock())

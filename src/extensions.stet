@@ -26,6 +26,7 @@ pub fn serve(folder: Folder, edit record: Record) {
     place == folder and only_gains_rounds(saved, old record)
   }
 
+  claim before Folder.save(_, saved) { folder.saves_are_kept_in(saved) }
   claim every Folder.save(place, saved) returned _ { place == folder and record.keeps(saved) }
 
   while mailbox.receive(Extensions) is some((ticket, rounds)) {
@@ -39,6 +40,9 @@ pub fn wait_for_more(folder: Folder, edit record: Record) -> io.Lock? {
   claim only_gains_rounds(record, old record)
   claim (result is not none) == (record.rounds > (old record).rounds)
 
+  claim before Folder.save(place, saved) { folder.loses_nothing(place, saved, old record) }
+  claim folder.saves_are_kept_in(record)
+
   // Nothing is raised while another burn-in is under way.
   claim before raise(_, so_far, rounds) {
     rounds == so_far.rounds or last locks.take_turn returned _
@@ -46,7 +50,7 @@ pub fn wait_for_more(folder: Folder, edit record: Record) -> io.Lock? {
 
   finished_rounds = record.rounds
   while mailbox.receive(Extensions) is some((ticket, rounds)) {
-    invariant only_gains_rounds(record, old record)
+    invariant only_gains_rounds(record, old record) and folder.saves_are_kept_in(record)
 
     var turn: io.Lock? = none
     if rounds > finished_rounds {
@@ -82,6 +86,7 @@ pub fn raise(folder: Folder, edit record: Record, rounds: Rounds) {
     place == folder and only_gains_rounds(saved, old record)
   }
 
+  claim Folder.save.calls.size <= 1
   claim every Folder.save(place, saved) returned _ { place == folder and record.keeps(saved) }
 
   // A save can fail with its file already in place, so even the folder's own number is synced.

@@ -121,3 +121,13 @@ pub fn encode(record: Record) -> Text {
 spec fn is_saved_form(contents: [u8], record: Record) -> Bool {
   is_utf8(json.unmarked(contents)) and json.means_as_saved(json.unmarked(contents), record)
 }
+
+// Whether every save so far was to this folder, and had nothing that this record has lost.
+pub spec fn Folder.saves_are_kept_in(self, record: Record) -> Bool {
+  every Folder.save(place, saved) returned _ { place == self and record.keeps(saved) }
+}
+
+// Whether this save is to this folder, and keeps all of the record `first` and of every save since.
+pub spec fn Folder.loses_nothing(self, place: Folder, saved: Record, first: Record) -> Bool {
+  place == self and saved.keeps(first) and @saves_are_kept_in(saved)
+}

@@ -72,7 +72,8 @@ claim never uses files except [
   exec.start,
 ]
 
-// Each save keeps every attempt that an earlier one had.
+// Each save keeps every attempt that an earlier one had. The functions that save each claim their
+// share of this, by `Folder.loses_nothing`, since it's too much to prove all at once.
 claim before Folder.save(target, now) {
   every Folder.save(place, earlier) returned _ { place == target and now.keeps(earlier) }
 }
@@ -194,15 +195,7 @@ fn work_until_stopped(
   var is_folder_lost = false
   tasks.cancel_when_with(
     edit is_folder_lost,
-    () => {
-      while turn is not none {
-        daemon.run_trials(folder, edit record)
-        turn = none  // Another folder's burn-in may begin now.
-
-        // The daemon stays, for the volunteer to ask for its verdict or for more rounds.
-        turn = extensions.wait_for_more(folder, edit record)
-      }
-    },
+    () => work(folder, edit record, edit turn),
     (edit is_lost) => {
       is_lost =
         tasks.race(() => folder.wait_until_lost(), control.wait_for_stop, () => signals.next()).0
@@ -212,6 +205,21 @@ fn work_until_stopped(
   // Nobody could reach this daemon, and it would keep the next from running.
   if is_folder_lost { fail folder.lost_error() }
   Shutdown.confirm()
+}
+
+// Returns only when the task is canceled.
+fn work(folder: Folder, edit record: Record, edit turn: io.Lock?) {
+  claim before Folder.save(place, saved) { folder.loses_nothing(place, saved, old record) }
+
+  while turn is not none {
+    invariant record.keeps(old record) and folder.saves_are_kept_in(record)
+
+    daemon.run_trials(folder, edit record)
+    turn = none  // Another folder's burn-in may begin now.
+
+    // The daemon stays, for the volunteer to ask for its verdict or for more rounds.
+    turn = extensions.wait_for_more(folder, edit record)
+  }
 }
 
 fn status(folder: Folder) -> u8 {

@@ -49,6 +49,9 @@ pub fn resume(folder: Folder, plan: Plan, laptop: Laptop) -> Record {
 
   claim Folder.save.calls.size <= 1
   claim if succeeds { last Folder.save(_, saved) returned _ and saved == result }
+  claim if succeeds {
+    every Folder.save(place, saved) returned _ { place == folder and saved == result }
+  }
 
   // Unless the disk fails it, it only refuses another laptop, or to change a plan that has results,
   // other than by dropping tests that were in no failure.
@@ -110,6 +113,7 @@ pub fn drop_tests(folder: Folder, edit record: Record, shorter: Plan) {
 
   claim Folder.save.calls.size <= 1
   claim if succeeds { Folder.save(folder, record) returned _ }
+  claim every Folder.save(place, saved) returned _ { place == folder and saved == record }
   claim before Log.line(_) { Folder.save returned _ }
 
   names = record.plan.left_out_of(shorter)
